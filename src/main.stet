@@ -3,6 +3,7 @@ import cli
 import io
 import system
 import ./log
+import ./replay { Replay }
 
 // Reads a runtime's compiler log, and finds the assumptions that keep getting fast code thrown
 // away. Reads standard input if LOG is missing or is -.
@@ -24,17 +25,18 @@ fn for_each_line<E>(file: cli.FileOrDash?, handle: fn([u8]) fails E) {
 
 fn main() -> u8 {
   options = cli.read<Options>("deopts") catch e { return cli.report(e) }
-  var events = 0, line_number = 0
+  var state = Replay.new(), line_number = 0
   for_each_line(options.file, line => {
     line_number += 1
-    if log.parse(line) is not none { events += 1 }
+    if log.parse(line) is some(entry) { state.apply(entry, line_number) }
   }) catch e {
     return match e {
       log.SyntaxError(error) => report_error(bad_log, "line {line_number}: {error.message()}")
+      replay.Contradiction(error) => report_error(bad_log, "line {line_number}: {error.message()}")
       io.Error(error) => report_error(unreadable_log, "{error}")
     }
   }
 
-  Console.print(events.with_noun("event", "events"))
+  Console.print(state.finish().compilations.size.with_noun("compilation", "compilations"))
   0
 }

@@ -9,7 +9,7 @@ fn with_tool(scene: fn()) {
 
 test "the log comes from a file or from standard input" with scenarios {
   with_tool(() => {
-    expected = CommandResult { stdout: "2 events\n" }
+    expected = CommandResult { stdout: "1 compilation\n" }
     expect run_command("small") == expected
     expect run_command("", input: small_log) == expected
     expect run_command("-", input: small_log) == expected
@@ -21,6 +21,15 @@ test "a bad line is refused by its number" with scenarios {
     expect run_command("", input: "# A comment\n\n0 compile 1\n") == CommandResult {
       exit_code: 1,
       stderr: "deopts: line 3: expected TIME compile ID FUNCTION\n",
+    }
+  })
+}
+
+test "a contradiction is refused by its line, with no report" with scenarios {
+  with_tool(() => {
+    expect run_command("", input: "0 compile 1 f\n1 install 2\n") == CommandResult {
+      exit_code: 1,
+      stderr: "deopts: line 2: no earlier line has introduced the id 2\n",
     }
   })
 }

@@ -1,0 +1,156 @@
+// Applies a log's entries in order, to find out what became of each compilation.
+import ./log { Entry, Micros }
+import ./reliance { Graph, Reliance }
+import ./run { Compilation, Fate, Mark, Run, Trigger }
+
+pub type Contradiction =
+  | time_goes_back(previous: Micros)
+  | after_end
+  | id_in_use(Text)
+  | unknown_id(Text)
+  | not_a_compilation(Text)
+  | already_installed(Text)
+  | copy_of_unfinished(Text)
+  | copy_of_stale(Text)
+
+pub fn Contradiction.message(self) -> Text {
+  match self {
+    :time_goes_back(previous) => "the time is before the previous event's, {previous}"
+    :after_end => "the log has already ended"
+    :id_in_use(id) => "the id {id} is already in use"
+    :unknown_id(id) => "no earlier line has introduced the id {id}"
+    :not_a_compilation(id) => "{id} is an inlined copy, and not a compilation"
+    :already_installed(id) => "compilation {id} is already installed"
+    :copy_of_unfinished(id) => "compilation {id} can't be copied before it's installed"
+    :copy_of_stale(id) => "compilation {id} can't be copied, since it relied on a broken assumption"
+  }
+}
+
+// What an id names: a compilation, or a function that was inlined into one, at any depth.
+data Code { compilation: Size, inlined: Text? }
+
+pub type Replay {
+  compilations: List<Compilation> = [],
+  graph: Graph = Graph.new(),  // numbered like `compilations`
+  codes: Map<Text, Code> = Map(),
+  start: Micros? = none,
+  now: Micros = 0,
+  has_ended: Bool = false,
+  invalidations: Int = 0,
+  harmless_invalidations: Int = 0,
+}
+
+pub fn Replay.new() -> Replay { Replay {} }
+
+pub fn Replay.apply(edit self, entry: Entry, line: Int) {
+  if @has_ended { fail Contradiction.after_end }
+  if entry.at < @now { fail Contradiction.time_goes_back(@now) }
+
+  mark = Mark { at: entry.at, line }
+  match entry.event {
+    :compile(id, function) => @compile(id, function, mark)
+    :assume(id, assumption) => @assume(id, assumption)
+    :inline_source(host, id, function) => @inline_source(host, id, function)
+    :inline_compiled(host, original) => @inline_compiled(host, original)
+    :install(id) => @install(id, mark)
+    :invalidate(assumption) => @invalidate(assumption, mark)
+    :discard(id, reason) => @end_compilation(id, :discarded(mark, :stated(reason), none))
+    :retire(id) => @end_compilation(id, :retired(mark))
+    :end => @has_ended = true
+  }
+
+  @start = @start else entry.at
+  @now = entry.at
+}
+
+pub fn Replay.finish(take self) -> Run {
+  Run {
+    start: @start else @now,
+    end: @now,
+    compilations: take @compilations,
+    invalidations: @invalidations,
+    harmless_invalidations: @harmless_invalidations,
+  }
+}
+
+fn Replay.compile(edit self, id: Str, function: Str, started: Mark) {
+  @introduce(id, Code { compilation: @compilations.size, inlined: none })
+  @compilations.push(Compilation { id, function, started })
+  @graph.add_compilation()
+}
+
+fn Replay.assume(edit self, id: Str, assumption: Str) {
+  code = @unfinished_code(id)
+  made_in = code.inlined else @compilations[code.compilation].function
+  @graph.add_assumption(assumption, Reliance { compilation: code.compilation, made_in })
+}
+
+fn Replay.inline_source(edit self, host: Str, id: Str, function: Str) {
+  @introduce(id, Code { compilation: @unfinished_code(host).compilation, inlined: function })
+}
+
+fn Replay.inline_compiled(edit self, host: Str, original_id: Str) {
+  copier = @unfinished_code(host).compilation
+  original = @compilation_named(original_id)
+  if @compilations[original].installed is none {
+    fail Contradiction.copy_of_unfinished(original_id)
+  }
+
+  if @graph.is_stale(original) { fail Contradiction.copy_of_stale(original_id) }
+
+  @graph.add_copy(original, copier)
+}
+
+fn Replay.install(edit self, id: Str, mark: Mark) {
+  edit compilation = @compilations[@compilation_named(id)]
+  if compilation.installed is not none { fail Contradiction.already_installed(id) }
+
+  compilation.installed = mark
+}
+
+fn Replay.invalidate(edit self, assumption: Str, mark: Mark) {
+  var is_harmless = true
+  for reliance in @graph.invalidate(assumption) {
+    edit compilation = @compilations[reliance.compilation]
+    if compilation.fate is not :live { continue }
+
+    through = if reliance.made_in == compilation.function { none } else { some(reliance.made_in) }
+    compilation.fate = :discarded(mark, :broken(assumption), through)
+    is_harmless = false
+  }
+
+  @invalidations += 1
+  if is_harmless { @harmless_invalidations += 1 }
+}
+
+// Runtimes often log a discard again after the break that caused it, so the first fate stands.
+fn Replay.end_compilation(edit self, id: Str, take fate: Fate) {
+  edit compilation = @compilations[@compilation_named(id)]
+  if compilation.fate is :live { compilation.fate = fate }
+}
+
+fn Replay.introduce(edit self, id: Str, take code: Code) {
+  if @codes.has(id) { fail Contradiction.id_in_use(id) }
+
+  @codes[id] = code
+}
+
+fn Replay.code_named(self, id: Str) -> Code {
+  @codes.get(id) else fail Contradiction.unknown_id(id)
+}
+
+fn Replay.compilation_named(self, id: Str) -> Size {
+  code = @code_named(id)
+  if code.inlined is not none { fail Contradiction.not_a_compilation(id) }
+
+  code.compilation
+}
+
+// Installed code can't gain assumptions or copies, or they'd reach the earlier copies of it too.
+fn Replay.unfinished_code(self, id: Str) -> Code {
+  code = @code_named(id)
+  compilation = @compilations[code.compilation]
+  if compilation.installed is not none { fail Contradiction.already_installed(compilation.id) }
+
+  code
+}

@@ -1,0 +1,38 @@
+// What happened in one run of the runtime, once its log has been replayed.
+import ./log { Micros }
+
+// Why code was thrown away. A stated reason is never the same trigger as an assumption, even if
+// they're spelled alike.
+pub type Trigger = broken(assumption: Text) | stated(reason: Text)
+
+// A point in the log. Lines put events with equal times in order.
+pub data Mark { at: Micros, line: Int }
+
+pub type Fate =
+  | live
+  | retired(Mark)
+  // `through` is the copied function that made the broken assumption, if another function did.
+  | discarded(Mark, Trigger, through: Text?)
+
+pub data Compilation {
+  id: Text,
+  function: Text,
+  started: Mark,
+  installed: Mark? = none,
+  fate: Fate = :live,
+}
+
+pub data Run {
+  start: Micros,
+  end: Micros,
+  compilations: List<Compilation>,  // in the order that they started
+  invalidations: Int,
+  harmless_invalidations: Int,  // those that discarded nothing
+}
+
+pub fn Compilation.ended(self) -> Mark? {
+  match @fate {
+    :live => none
+    :retired(mark) | :discarded(mark, _, _) => mark
+  }
+}
