@@ -2,41 +2,74 @@
 import cli
 import io
 import system
+import ./history { History }
+import ./history_report
 import ./log
 import ./replay { Replay }
+import ./run { Run }
+import ./summary_report
 
 // Reads a runtime's compiler log, and finds the assumptions that keep getting fast code thrown
 // away. Reads standard input if LOG is missing or is -.
-data Options { file: cli.FileOrDash? }
+data Options {
+  file: cli.FileOrDash?,
+  functions: List<Text>,  // print this function's full history instead
+  histories: Bool,        // print every function's full history instead
+} where not histories or functions.is_empty(), "use --function or --histories, but not both"
 
-Options is cli.Cli { file as "LOG" }
+Options is cli.Cli { file as "LOG", functions as "-f --function NAME" }
 
-const bad_log: u8 = 1
-const unreadable_log: u8 = 2
+type Failure = bad_line(number: Int, message: Text) | unknown_function(Text)
+
+fn read_run(file: cli.FileOrDash?) -> Run {
+  var state = Replay.new(), line_number = 0
+  io.reader_or_stdin(file?.path()).each_line(system.no_limit, line => {
+    line_number += 1
+    entry = log.parse(line) catch e { fail Failure.bad_line(line_number, e.message()) }
+    if entry is some(found) {
+      state.apply(found, line_number) catch e { fail Failure.bad_line(line_number, e.message()) }
+    }
+  })
+
+  state.finish()
+}
+
+fn history_of(function: Str, histories: [History]) -> read History {
+  histories.first_where(each => each.function == function)
+    else fail Failure.unknown_function(function)
+}
+
+fn report(run: Run, options: Options) -> Text {
+  histories = history.histories(run)
+  if options.histories {
+    histories.map(each => history_report.render(each, run.end)).join("\n")
+  } else if options.functions.is_empty() {
+    summary_report.render(run, histories)
+  } else {
+    options.functions
+      .map(name => history_report.render(history_of(name, histories), run.end))
+      .join("\n")
+  }
+}
 
 // Prints the message on standard error, with any control characters escaped, and returns the code.
 fn report_error(exit_code: u8, message: Str) -> u8 {
   io.report(exit_code, "deopts: {system.unquoted_line(message)}")
 }
 
-fn for_each_line<E>(file: cli.FileOrDash?, handle: fn([u8]) fails E) {
-  io.reader_or_stdin(file?.path()).each_line(system.no_limit, handle)
-}
-
 fn main() -> u8 {
   options = cli.read<Options>("deopts") catch e { return cli.report(e) }
-  var state = Replay.new(), line_number = 0
-  for_each_line(options.file, line => {
-    line_number += 1
-    if log.parse(line) is some(entry) { state.apply(entry, line_number) }
-  }) catch e {
+  text = report(read_run(options.file), options) catch e {
     return match e {
-      log.SyntaxError(error) => report_error(bad_log, "line {line_number}: {error.message()}")
-      replay.Contradiction(error) => report_error(bad_log, "line {line_number}: {error.message()}")
-      io.Error(error) => report_error(unreadable_log, "{error}")
+      Failure(:bad_line(number, message)) => report_error(1, "line {number}: {message}")
+      Failure(:unknown_function(name)) => report_error(2, "the log has no compilation of {name}")
+      io.Error(error) => report_error(2, "{error}")
     }
   }
 
-  Console.print(state.finish().compilations.size.with_noun("compilation", "compilations"))
+  io.with_stdout(add => add(text)) catch e {
+    return report_error(3, "the output is incomplete: {e}")
+  }
+
   0
 }

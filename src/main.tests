@@ -1,7 +1,7 @@
 // These tests run the real main on a simulated machine.
 import server/scenarios { CommandResult, run_command }
 
-const small_log = "# A comment\r\n0 compile 1 f\r\n\r\n1500 install 1"
+const small_log = "# A comment\r\n0 compile 1 f\r\n\r\n1500 install 1\r\n3200 end"
 
 fn with_tool(scene: fn()) {
   scenarios.run(main, autostart: false, files: [("small", small_log)], scene)
@@ -9,8 +9,11 @@ fn with_tool(scene: fn()) {
 
 test "the log comes from a file or from standard input" with scenarios {
   with_tool(() => {
-    expected = CommandResult { stdout: "1 compilation\n" }
-    expect run_command("small") == expected
+    expected = run_command("small")
+    expect expected.exit_code == 0 and expected.stderr == ""
+    expect expected.stdout.starts_with(
+      "The log covers 3.200 ms, with 1 compilation of 1 function.\n"
+    )
     expect run_command("", input: small_log) == expected
     expect run_command("-", input: small_log) == expected
   })
@@ -38,5 +41,25 @@ test "a log that can't be read exits with 2" with scenarios {
   with_tool(() => {
     expect run_command("x")
       == CommandResult { exit_code: 2, stderr: "deopts: \"x\": no such file or folder\n" }
+  })
+}
+
+test "an empty log has nothing to report" with scenarios {
+  with_tool(() => {
+    expect run_command("") == CommandResult { stdout: "The log has no compilations.\n" }
+  })
+}
+
+test "histories are printed by name, or all together" with scenarios {
+  with_tool(() => {
+    input = "0 compile 1 f\n1 compile 2 g h\n9 end"
+    f = run_command("-f f", input: input).stdout
+    g = run_command("--function 'g h'", input: input).stdout
+    expect f.starts_with("History of f\n") and g.starts_with("History of g h\n")
+    expect run_command("-f 'g h' -f f", input: input) == CommandResult { stdout: "{g}\n{f}" }
+    expect run_command("--histories", input: input) == CommandResult { stdout: "{f}\n{g}" }
+    expect run_command("--histories -f f", input: input).exit_code == 2
+    expect run_command("-f f -f g", input: input)
+      == CommandResult { exit_code: 2, stderr: "deopts: the log has no compilation of g\n" }
   })
 }

@@ -36,3 +36,10 @@ pub fn Compilation.ended(self) -> Mark? {
     :retired(mark) | :discarded(mark, _, _) => mark
   }
 }
+
+// Code that's discarded before it's installed keeps the compiler busy until the install, if the log
+// has one.
+pub fn Compilation.compile_time(self, run_end: Micros) -> Micros {
+  finished = @installed else @ended()
+  (finished?.at else run_end) - @started.at
+}
