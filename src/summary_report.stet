@@ -1,22 +1,56 @@
 // The report on a whole run, as text.
 import ./history { History, Speed }
 import ./run { Run }
-import ./wording { millis, table_of }
+import ./waste { Group, total_waste }
+import ./wording { count, describe, millis, table_of }
 
 const timeline_width = 32
 
 pub fn render(run: Run, histories: [History]) -> Text {
   if histories.is_empty() { return "The log has no compilations.\n" }
 
-  [overview(run, histories), functions_section(run, histories)].join("\n")
+  groups = waste.groups_by_trigger(run)
+  var sections: List<Text> = [overview(run, histories, groups)]
+  if not groups.is_empty() { sections.push(triggers_section(groups)) }
+  sections.push(functions_section(run, histories))
+  sections.join("\n")
 }
 
-fn overview(run: Run, histories: [History]) -> Text {
-  compilations = run.compilations.size.with_noun("compilation", "compilations")
-  functions = histories.size.with_noun("function", "functions")
-  invalidations = run.invalidations.with_noun("invalidation", "invalidations")
-  "The log covers {millis(run.end - run.start)} ms, with {compilations} of {functions}.\n"
-    + "It has {invalidations}, of which {run.harmless_invalidations.with_commas()} discarded nothing.\n"
+fn overview(run: Run, histories: [History], groups: [Group]) -> Text {
+  compilations = count(run.compilations.size, "compilation")
+  invalidations = count(run.invalidations, "invalidation")
+  discards = count(groups.sum(group => group.discards.size), "discard")
+  compile_time = run.compilations.sum(each => i128(each.compile_time(run.end)))
+  wasted = groups.sum(group => total_waste(group.discards))
+  """
+    The log covers {millis(run.end - run.start)} ms, with {compilations} of {count(histories.size, "function")}.
+    It has {invalidations}, of which {run.harmless_invalidations.with_commas()} discarded nothing.
+    Compiling took {millis(compile_time)} ms, of which {millis(wasted)} ms was wasted in {discards}.
+
+    """
+}
+
+fn triggers_section(groups: [Group]) -> Text {
+  "Discards by trigger, most waste first\n" + table_of(
+    [
+      ("wasted ms", :right),
+      ("times", :right),
+      ("discards", :right),
+      ("functions", :right),
+      ("trigger", :left),
+    ],
+    groups.sorted_by(group => -total_waste(group.discards)).map(trigger_row),
+  )
+}
+
+fn trigger_row(group: Group) -> List<Text> {
+  [
+    millis(total_waste(group.discards)),
+    Set.of(group.discards.map(discard => discard.discarded.line)).size.with_commas(),
+    group.discards.size.with_commas(),
+    Set.of(group.discards.map(discard => discard.function)).size.with_commas(),
+    describe(group.trigger),
+  ]
 }
 
 fn functions_section(run: Run, histories: [History]) -> Text {

@@ -17,3 +17,32 @@ test "a timeline fits the shortest and the longest run" {
   expect last_timeline("0 compile 1 f; 1 install 1; 9223372036854775807 end")
     == "|+{"#".repeat(31)}|"
 }
+
+fn summary(text: Str) -> Text {
+  run = replayed(text)
+  render(run, histories(run))
+}
+
+test "the summary adds up the waste, and puts the worst first" {
+  expect summary("""
+    0 compile 1 f; 0 assume 1 a; 100 install 1; 100 compile 2 g; 100 inline 2 1; 300 install 2
+    300 compile 3 g; 800 install 3; 1000 invalidate a; 1000 invalidate b; 1600 discard 3 full
+    1600 compile 4 f; 1650 install 4; 3200 end
+    """)
+    == """
+      The log covers 3.200 ms, with 4 compilations of 2 functions.
+      It has 2 invalidations, of which 1 discarded nothing.
+      Compiling took 0.850 ms, of which 0.800 ms was wasted in 3 discards.
+
+      Discards by trigger, most waste first
+        wasted ms  times  discards  functions  trigger
+            0.500      1         1          1  stated reason: full
+            0.300      1         2          2  broken assumption: a
+
+      Functions, longest slow first (# fast, . slow, + both)
+        slow ms  fast ms  compiled  timeline                            function
+          1.800    1.300         2  | ..#############................|  g
+          0.750    2.450         2  |.#########......+###############|  f
+
+      """
+}

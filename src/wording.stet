@@ -8,6 +8,10 @@ pub fn millis(micros: i128) -> Text {
   "{"{micros / 1000}".with_commas()}.{Int(micros % 1000).zero_pad(3)}"
 }
 
+pub fn count(number: Int, noun: Str) -> Text {
+  "{number.with_commas()} {noun}{if number == 1 { "" } else { "s" }}"
+}
+
 // Names come from the log, so they mustn't be able to control the terminal.
 pub fn safe(name: Str) -> Text { printf.replace_control_chars(name) }
 
