@@ -5,6 +5,7 @@ import system
 import ./history { History }
 import ./history_report
 import ./log
+import ./loops { RoundCount }
 import ./replay { Replay }
 import ./run { Run }
 import ./summary_report
@@ -13,8 +14,9 @@ import ./summary_report
 // away. Reads standard input if LOG is missing or is -.
 data Options {
   file: cli.FileOrDash?,
-  functions: List<Text>,  // print this function's full history instead
-  histories: Bool,        // print every function's full history instead
+  rounds: RoundCount = 3,  // how many rounds of compiling and discarding make a loop
+  functions: List<Text>,   // print this function's full history instead
+  histories: Bool,         // print every function's full history instead
 } where not histories or functions.is_empty(), "use --function or --histories, but not both"
 
 Options is cli.Cli { file as "LOG", functions as "-f --function NAME" }
@@ -44,7 +46,7 @@ fn report(run: Run, options: Options) -> Text {
   if options.histories {
     histories.map(each => history_report.render(each, run.end)).join("\n")
   } else if options.functions.is_empty() {
-    summary_report.render(run, histories)
+    summary_report.render(run, histories, options.rounds)
   } else {
     options.functions
       .map(name => history_report.render(history_of(name, histories), run.end))

@@ -63,3 +63,34 @@ test "histories are printed by name, or all together" with scenarios {
       == CommandResult { exit_code: 2, stderr: "deopts: the log has no compilation of g\n" }
   })
 }
+
+const shop_log: [u8] = embed "../examples/shop.txt"
+const shop_report: [u8] = embed "../examples/shop.report.txt"
+
+test "the example's report" with scenarios {
+  with_tool(() => {
+    expect run_command("", input: shop_log) == CommandResult { stdout: shop_report.utf8_lossy() }
+  })
+}
+
+test "--rounds sets what counts as a loop" with scenarios {
+  with_tool(() => {
+    expect run_command("--rounds 4", input: shop_log).stdout.contains("never settle: none\n")
+    expect run_command("--rounds 1", input: shop_log).exit_code == 2
+  })
+}
+
+test "names in the log can't control the terminal" with scenarios {
+  with_tool(() => {
+    var input = ""
+    for round in 0..3 {
+      input.add(
+        "0 compile {round}@ f@\n0 inline {round}@ x{round} g@\n0 assume x{round} a@\n0 invalidate a@\n"
+      )
+    }
+
+    output = run_command(each("", "--histories"), input: input.replace("@", "\u{1b}")).stdout
+    expect output.contains("copy of g\u{fffd}") and not output.contains("\u{1b}")
+    expect not run_command("", input: "0 install \u{1b}").stderr.contains("\u{1b}")
+  })
+}

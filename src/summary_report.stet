@@ -1,16 +1,28 @@
 // The report on a whole run, as text.
 import ./history { History, Speed }
+import ./loops { Loop, RoundCount }
 import ./run { Run }
 import ./waste { Group, total_waste }
-import ./wording { count, describe, millis, table_of }
+import ./wording { count, describe, millis, safe, table_of }
 
 const timeline_width = 32
 
-pub fn render(run: Run, histories: [History]) -> Text {
+pub fn render(run: Run, histories: [History], min_rounds: RoundCount) -> Text {
   if histories.is_empty() { return "The log has no compilations.\n" }
 
   groups = waste.groups_by_trigger(run)
-  var sections: List<Text> = [overview(run, histories, groups)]
+  found = loops.find(groups, histories, min_rounds, run.end)
+  unsettled = found.filter(each => each.outcome != :settled)
+  settled = found.filter(each => each.outcome == :settled)
+
+  var sections: List<Text> = [
+    overview(run, histories, groups),
+    loops_section("Loops that never settle", unsettled, run),
+  ]
+  if not settled.is_empty() {
+    sections.push(loops_section("Loops that settled", settled, run))
+  }
+
   if not groups.is_empty() { sections.push(triggers_section(groups)) }
   sections.push(functions_section(run, histories))
   sections.join("\n")
@@ -28,6 +40,33 @@ fn overview(run: Run, histories: [History], groups: [Group]) -> Text {
     Compiling took {millis(compile_time)} ms, of which {millis(wasted)} ms was wasted in {discards}.
 
     """
+}
+
+fn loops_section(title: Str, found: [Loop], run: Run) -> Text {
+  if found.is_empty() { return "{title}: none\n" }
+
+  wasted = found.sum(each => total_waste(each.discards))
+  entries = found.sorted_by(each => -total_waste(each.discards)).map(each => loop_entry(each, run))
+  "{title}: {found.size.with_commas()}, wasting {millis(wasted)} ms\n{entries.join("")}"
+}
+
+fn loop_entry(found: Loop, run: Run) -> Text {
+  var lines: List<Text> = [describe(found.trigger)]
+  copies = Set.of(found.discards.filter_map(discard => discard.through)).keys()
+  if not copies.is_empty() { lines.push("made in its copy of {safe(copies.join(", "))}") }
+
+  wasted = millis(total_waste(found.discards))
+  period = "from {millis(found.rounds[0].at)} to {millis(found.last_discard)} ms"
+  lines.push("{wasted} ms wasted in {count(found.rounds.size, "round")}, with discards {period}")
+  quiet_time = millis(run.end - found.last_discard)
+  match found.outcome {
+    :ongoing => lines.push("still going: the last discard is {quiet_time} ms before the log ends")
+    :left_slow =>
+      lines.push("stopped, but the function never stayed fast in the {quiet_time} ms since")
+    :settled => {}
+  }
+
+  "  {safe(found.function)}\n{lines.map(line => "    {line}\n").join("")}"
 }
 
 fn triggers_section(groups: [Group]) -> Text {

@@ -20,7 +20,7 @@ test "a timeline fits the shortest and the longest run" {
 
 fn summary(text: Str) -> Text {
   run = replayed(text)
-  render(run, histories(run))
+  render(run, histories(run), 3)
 }
 
 test "the summary adds up the waste, and puts the worst first" {
@@ -34,6 +34,8 @@ test "the summary adds up the waste, and puts the worst first" {
       It has 2 invalidations, of which 1 discarded nothing.
       Compiling took 0.850 ms, of which 0.800 ms was wasted in 3 discards.
 
+      Loops that never settle: none
+
       Discards by trigger, most waste first
         wasted ms  times  discards  functions  trigger
             0.500      1         1          1  stated reason: full
@@ -45,4 +47,16 @@ test "the summary adds up the waste, and puts the worst first" {
           0.750    2.450         2  |.#########......+###############|  f
 
       """
+}
+
+test "a loop that left its function slow is reported as never settling" {
+  rounds =
+    "0 compile 1 f; 1 discard 1 x; 1 compile 2 f; 2 discard 2 x; 2 compile 3 f; 3 discard 3 x"
+  expect summary("{rounds}; 1003 end").contains("""
+    Loops that never settle: 1, wasting 0.003 ms
+      f
+        stated reason: x
+        0.003 ms wasted in 3 rounds, with discards from 0.001 to 0.003 ms
+        stopped, but the function never stayed fast in the 1.000 ms since
+    """)
 }

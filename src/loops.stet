@@ -1,0 +1,104 @@
+// Finds the functions that are compiled and discarded over and over for one reason.
+import ./history { History, Stretch }
+import ./log { Micros }
+import ./run { Mark, Trigger }
+import ./waste { Discard, Group }
+
+// It takes two rounds to have a time between them.
+pub type RoundCount = Int where it >= 2, "must be 2 or more"
+
+pub type Outcome =
+  | settled    // The function stayed fast for a long time after the last discard.
+  | ongoing    // The log ends before a long time has passed.
+  | left_slow  // A long time passed, but the function never stayed fast.
+
+// All of one function's discards for one trigger.
+pub data Loop {
+  function: Text,
+  trigger: Trigger,
+  discards: List<Discard>,
+  rounds: List<Mark>,  // the first discard of each
+  last_discard: Micros,
+  outcome: Outcome,
+}
+
+pub fn find(
+  groups: [Group],
+  histories: [History],
+  min_rounds: RoundCount,
+  run_end: Micros,
+) -> List<Loop> {
+  fast_times = Map.of(histories, history => (history.function, FastTimes.of(history.stretches)))
+  var loops = List<Loop>()
+  for group in groups {
+    for function, discards in group.discards.group_by(discard => discard.function) {
+      rounds = rounds_of(discards)
+      if rounds.size < min_rounds { continue }
+
+      last_discard =
+        discards.map(each => each.discarded.at).max() else panic("a round has a discard")
+      fast_time = fast_times[function].longest_after(last_discard)
+      outcome = outcome_of(longest_gap(rounds), run_end - last_discard, fast_time)
+      loops.push(Loop { function, trigger: group.trigger, discards, rounds, last_discard, outcome })
+    }
+  }
+
+  loops
+}
+
+// A new round needs code that was started after the last round's first discard. So versions that
+// existed side by side make one round, whether they go together or one by one.
+fn rounds_of(discards: [Discard]) -> List<Mark> {
+  var rounds = List<Mark>()
+  for discard in discards.sorted_by(each => each.discarded.line) {
+    if rounds.last() is some(previous) and discard.started.line < previous.line { continue }
+
+    rounds.push(discard.discarded)
+  }
+
+  rounds
+}
+
+fn longest_gap(rounds: [Mark]) -> Micros {
+  var longest = 0
+  for index in 1..rounds.size {
+    longest = max(longest, rounds[index].at - rounds[index - 1].at)
+  }
+
+  longest
+}
+
+// A log can end anywhere in a round, so a long time has to be well over the loop's own pace.
+fn outcome_of(longest_gap: Micros, quiet_time: Micros, fast_time: Micros) -> Outcome {
+  patience = i128(longest_gap) * 2
+  if fast_time > patience {
+    :settled
+  } else if quiet_time > patience {
+    :left_slow
+  } else {
+    :ongoing
+  }
+}
+
+// One function's fast stretches. It may have many loops, so they can't each go through them all.
+data FastTimes {
+  stretches: List<Stretch>,
+  longest_from: List<Micros>,  // the longest in `stretches[index..]`, ending with a 0
+}
+
+fn FastTimes.of(all: [Stretch]) -> FastTimes {
+  stretches = all.filter(stretch => stretch.speed == :fast)
+  var longest_from: List<Micros> = List.filled(stretches.size + 1, 0)
+  for index, stretch in reverse stretches {
+    longest_from[index] = max(stretch.length(), longest_from[index + 1])
+  }
+
+  FastTimes { stretches, longest_from }
+}
+
+// Of a stretch that began before `at`, only the rest counts.
+fn FastTimes.longest_after(self, at: Micros) -> Micros {
+  index = @stretches.partition_point(stretch => stretch.to <= at)
+  first = @stretches.get(index) else return 0
+  max(first.to - max(first.from, at), @longest_from[index + 1])
+}
