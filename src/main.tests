@@ -94,3 +94,22 @@ test "names in the log can't control the terminal" with scenarios {
     expect not run_command("", input: "0 install \u{1b}").stderr.contains("\u{1b}")
   })
 }
+
+// Changes one byte of the example, or cuts it off there.
+test "a damaged log gives a report or a line number, and never a panic" (
+  position: u16,
+  new_byte: u8?,
+) with scenarios {
+  var input = copy shop_log
+  index = Int(position) % input.size
+  if new_byte is some(byte) { input[index] = byte } else { input.truncate(index) }
+  with_tool(() => {
+    outcome = run_command(each("", "--histories"), input: input)
+    if outcome.exit_code == 0 {
+      expect outcome.stderr == ""
+    } else {
+      expect outcome.exit_code == 1 and outcome.stdout == ""
+      expect outcome.stderr.starts_with("deopts: line ")
+    }
+  })
+}
