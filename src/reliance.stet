@@ -2,6 +2,7 @@
 //
 // A copy is kept as a link, and doesn't repeat the original's assumptions. A compilation goes stale
 // only once, so all the breaks in a log together follow each link at most once.
+part proofs/reliance
 
 // A compilation that relies on an assumption, and the function whose code made that assumption.
 pub data Reliance { compilation: Size, made_in: Text }
@@ -14,6 +15,55 @@ pub type Graph {
   // For each assumption, the compilations that have made it since it last broke.
   assumers: Map<Text, List<Reliance>> = Map(),
 }
+  claim every _, made in @assumers {
+    every each in made { each.compilation < @nodes.size }
+  }
+  claim every node in @nodes {
+    every copier in node.copiers { copier < @nodes.size }
+  }
+  // Every copy of stale code is stale, which is why a break can stop there.
+  claim every node in @nodes {
+    every copier in node.copiers {
+      if node.is_stale { @nodes[copier].is_stale }
+    }
+  }
+
+// Whether the compilation has itself made the assumption, since that last broke.
+pub spec fn Graph.assumes(self, compilation: Int, assumption: Str) -> Bool {
+  @assumers.get(assumption) is some(made) and any each in made { each.compilation == compilation }
+}
+
+pub spec fn Graph.copies(self, copier: Int, original: Int) -> Bool {
+  0 <= original < @nodes.size and any each in @nodes[original].copiers { each == copier }
+}
+
+pub spec data Depth { copies: Int }
+
+// Whether the compilation made the assumption, or copied one that relies on it.
+pub spec fn Graph.relies(self, compilation: Int, assumption: Str) -> Bool {
+  any depth: Depth { @relies_within(compilation, assumption, depth.copies) }
+}
+
+pub spec fn Graph.relies_within(self, compilation: Int, assumption: Str, depth: Int) -> Bool {
+  decreases depth
+
+  if depth <= 0 { return @assumes(compilation, assumption) }
+  @assumes(compilation, assumption) or any original in 0..@nodes.size {
+    @copies(compilation, original) and @relies_within(original, assumption, depth - 1)
+  }
+}
+
+pub spec fn Graph.has_same_assumptions(self, other: Graph) -> Bool {
+  every index: Int {
+    every name: Text { @assumes(index, name) == other.assumes(index, name) }
+  }
+}
+
+pub spec fn Graph.has_same_copies(self, other: Graph) -> Bool {
+  every to: Int {
+    every from: Int { @copies(to, from) == other.copies(to, from) }
+  }
+}
 
 pub fn Graph.new() -> Graph { Graph {} }
 
@@ -22,35 +72,106 @@ pub fn Graph.size(self) -> Size { @nodes.size }
 pub fn Graph.is_stale(self, compilation: Size) -> Bool { @nodes[compilation].is_stale }
 
 // Compilations are numbered from 0, in the order that they're added.
-pub fn Graph.add_compilation(edit self) { @nodes.push(Node {}) }
+pub fn Graph.add_compilation(edit self) {
+  claim @size() == old @size() + 1 and not @is_stale(old @size())
+  claim @has_same_assumptions(old self) and @has_same_copies(old self)
+
+  @nodes.push(Node {})
+}
 
 pub fn Graph.add_assumption(edit self, assumption: Str, take reliance: Reliance) {
   require reliance.compilation < @size()
+  claim @has_same_copies(old self)
+  claim every index: Int {
+    every name: Text {
+      @assumes(index, name)
+        == ((old self).assumes(index, name)
+          or (index == (old reliance).compilation and name == assumption))
+    }
+  }
 
   @assumers.get_or_insert(assumption, []).push(reliance)
 }
 
 pub fn Graph.add_copy(edit self, original: Size, copier: Size) {
   require original < @size(), copier < @size(), not @is_stale(original)
+  claim @has_same_assumptions(old self)
+  claim every to: Int {
+    every from: Int {
+      @copies(to, from) == ((old self).copies(to, from) or (to == copier and from == original))
+    }
+  }
 
   @nodes[original].copiers.push(copier)
 }
 
 // Returns the compilations that this makes stale. The assumption may then be made again.
 pub fn Graph.invalidate(edit self, assumption: Str) -> List<Reliance> {
+  claim @size() == old @size() and @has_same_copies(old self)
+  claim every index: Int {
+    every name: Text {
+      @assumes(index, name) == ((old self).assumes(index, name) and name != assumption)
+    }
+  }
+
+  claim every each in result { each.compilation < @size() }
+  claim every index in 0..@size() {
+    @is_stale(index) == ((old self).is_stale(index) or (old self).relies(index, assumption))
+  }
+
+  claim every index in 0..@size() {
+    (any each in result { each.compilation == index })
+      == (@is_stale(index) and not (old self).is_stale(index))
+  }
+
+  spec before = self
+  proof direct_reliance(before, assumption)
   var reached = @assumers.swap_remove(assumption) else [], affected = List<Reliance>(), next = 0
   while next < reached.size {
+    invariant 0 <= next <= reached.size and @nodes.size == before.nodes.size
+    invariant every index in 0..@nodes.size { @nodes[index].copiers == before.nodes[index].copiers }
+    invariant every each in reached { each.compilation < @nodes.size }
+    invariant every each in affected { each.compilation < @nodes.size }
+    invariant every each in reached { before.relies(each.compilation, assumption) }
+    invariant every index in 0..@nodes.size {
+      if before.nodes[index].is_stale { @nodes[index].is_stale }
+    }
+
+    invariant every index in 0..@nodes.size {
+      (any each in affected { each.compilation == index })
+        == (@nodes[index].is_stale and not before.nodes[index].is_stale)
+    }
+
+    invariant every each in affected { before.relies(each.compilation, assumption) }
+    invariant every at in 0..next { @nodes[reached[at].compilation].is_stale }
+    invariant every index in 0..@nodes.size {
+      if before.assumes(index, assumption) {
+        any each in reached { each.compilation == index }
+      }
+    }
+
+    invariant every node in @nodes {
+      every copier in node.copiers {
+        if node.is_stale {
+          @nodes[copier].is_stale or any each in reached { each.compilation == copier }
+        }
+      }
+    }
+
     reliance = reached[next]
     next += 1
     if @nodes[reliance.compilation].is_stale { continue }
 
+    proof reliance_is_copied(before, reliance.compilation, assumption)
     @nodes[reliance.compilation].is_stale = true
-    for copier in @nodes[reliance.compilation].copiers {
-      reached.push(Reliance { compilation: copier, made_in: reliance.made_in })
-    }
+    reached.append(@nodes[reliance.compilation].copiers.map(copier => Reliance {
+      compilation: copier,
+      made_in: reliance.made_in,
+    }))
 
     affected.push(reliance)
   }
 
+  proof all_are_reached(before, assumption, @nodes)
   affected
 }

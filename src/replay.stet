@@ -39,10 +39,36 @@ pub type Replay {
   invalidations: Int = 0,
   harmless_invalidations: Int = 0,
 }
+  claim @graph.size() == @compilations.size
+  // Code that relied on a broken assumption is never live.
+  claim every index in 0..@compilations.size {
+    if @graph.is_stale(index) { @compilations[index].fate is not :live }
+  }
+
+// Whether the break discarded the live compilations that relied on it, and left the rest alone.
+spec fn is_exact_break(before: Replay, after: [Compilation], assumption: Str) -> Bool {
+  after.size == before.compilations.size and every index in 0..after.size {
+    if before.compilations[index].fate is :live and before.graph.relies(index, assumption) {
+      after[index].fate is :discarded(_, :broken(name), _) and name == assumption
+    } else {
+      after[index] == before.compilations[index]
+    }
+  }
+}
 
 pub fn Replay.new() -> Replay { Replay {} }
 
 pub fn Replay.apply(edit self, entry: Entry, line: Int) {
+  claim if succeeds and entry.event is :invalidate(assumption) {
+    is_exact_break(old self, @compilations, assumption)
+  }
+
+  // No line changes the fate of code that has ended, so nothing is discarded twice.
+  claim @compilations.size >= old @compilations.size
+  claim every index, earlier in old @compilations {
+    if earlier.fate is not :live { @compilations[index].fate == earlier.fate }
+  }
+
   if @has_ended { fail Contradiction.after_end }
   if entry.at < @now { fail Contradiction.time_goes_back(@now) }
 
@@ -109,8 +135,22 @@ fn Replay.install(edit self, id: Str, mark: Mark) {
 }
 
 fn Replay.invalidate(edit self, assumption: Str, mark: Mark) {
+  claim is_exact_break(old self, @compilations, assumption)
+
+  spec before = @compilations
+  affected = @graph.invalidate(assumption)
   var is_harmless = true
-  for reliance in @graph.invalidate(assumption) {
+  for done, reliance in affected {
+    invariant @compilations.size == before.size
+    invariant every index in 0..before.size {
+      if before[index].fate is :live
+          and any each in affected[..done] { each.compilation == index } {
+        @compilations[index].fate is :discarded(_, :broken(name), _) and name == assumption
+      } else {
+        @compilations[index] == before[index]
+      }
+    }
+
     edit compilation = @compilations[reliance.compilation]
     if compilation.fate is not :live { continue }
 
