@@ -22,16 +22,39 @@ pub data Loop {
   outcome: Outcome,
 }
 
+// Discards for different reasons, or of different functions, never count as one loop.
+pub spec fn has_one_cause(found: Loop) -> Bool {
+  every discard in found.discards {
+    discard.trigger == found.trigger and discard.function == found.function
+  }
+}
+
 pub fn find(
   groups: [Group],
   histories: [History],
   min_rounds: RoundCount,
   run_end: Micros,
 ) -> List<Loop> {
+  proved require every group in groups {
+    every discard in group.discards { discard.trigger == group.trigger }
+  }
+
+  claim every found in result { has_one_cause(found) }
+  claim every found in result { min_rounds <= found.rounds.size <= found.discards.size }
+
   fast_times = Map.of(histories, history => (history.function, FastTimes.of(history.stretches)))
   var loops = List<Loop>()
   for group in groups {
+    invariant every found in loops { has_one_cause(found) }
+
     for function, discards in group.discards.group_by(discard => discard.function) {
+      invariant every found in loops { has_one_cause(found) }
+
+      prove every discard in discards {
+        discard.function == function and group.discards.has(discard)
+      }
+
+      prove every discard in discards { discard.trigger == group.trigger }
       rounds = rounds_of(discards)
       if rounds.size < min_rounds { continue }
 
@@ -49,6 +72,8 @@ pub fn find(
 // A new round needs code that was started after the last round's first discard. So versions that
 // existed side by side make one round, whether they go together or one by one.
 fn rounds_of(discards: [Discard]) -> List<Mark> {
+  claim result.size <= discards.size
+
   var rounds = List<Mark>()
   for discard in discards.sorted_by(each => each.discarded.line) {
     if rounds.last() is some(previous) and discard.started.line < previous.line { continue }
