@@ -36,21 +36,64 @@ fn installed_span(compilation: Compilation, run_end: Micros) -> Span? {
   if from < to { Span { from, to } } else { none }
 }
 
+spec fn end_of(stretches: [Stretch], start: Int) -> Int {
+  if stretches.size == 0 { start } else { stretches[stretches.size - 1].to }
+}
+
+// Whether each stretch begins where the last one ended, has the other speed and isn't empty.
+spec fn is_unbroken(stretches: [Stretch], start: Int) -> Bool {
+  (stretches.size == 0 or stretches[0].from == start)
+    and (every stretch in stretches { stretch.from < stretch.to })
+    and every i in 1..stretches.size {
+      stretches[i].from == stretches[i - 1].to and stretches[i].speed != stretches[i - 1].speed
+    }
+}
+
+spec fn is_covered(spans: [Span], at: Int) -> Bool {
+  any span in spans { span.from <= at < span.to }
+}
+
+spec fn is_fast_where_covered(stretches: [Stretch], spans: [Span]) -> Bool {
+  every stretch in stretches {
+    every at in stretch.from..stretch.to { (stretch.speed == :fast) == is_covered(spans, at) }
+  }
+}
+
 // Divides the time from `start` to `end` into stretches, which are fast wherever a span covers
 // them.
 fn stretches_of(spans: [Span], start: Micros, end: Micros) -> List<Stretch> {
+  require start <= end, spans.all(span => span.from < span.to <= end)
+  claim is_unbroken(result, start) and end_of(result, start) == end
+  claim is_fast_where_covered(result, spans)
+
+  ordered = spans.sorted_by(span => span.from)
   var stretches = List<Stretch>()
-  for span in spans.sorted_by(span => span.from) {
+  for done, span in ordered {
+    invariant is_unbroken(stretches, start) and start <= end_of(stretches, start) <= end
+    invariant is_fast_where_covered(stretches, spans)
+    invariant every i in 0..done { ordered[i].to <= end_of(stretches, start) }
+
+    prove every other in spans {
+      other.to <= end_of(stretches, start) or other.from >= span.from
+    }
+
+    prove every at in end_of(stretches, start)..span.from { not is_covered(spans, at) }
     extend(edit stretches, start, span.from, :slow)
+    prove is_fast_where_covered(stretches, spans)
+    prove every at in span.from..span.to { is_covered(spans, at) }
     extend(edit stretches, start, span.to, :fast)
   }
 
+  prove every span in spans { span.to <= end_of(stretches, start) }
   extend(edit stretches, start, end, :slow)
   stretches
 }
 
 // Gives this speed to whatever time before `to` the stretches don't cover yet.
 fn extend(edit stretches: List<Stretch>, start: Micros, to: Micros, speed: Speed) {
+  claim end_of(stretches, start) == max(end_of(old stretches, start), to)
+  claim if is_unbroken(old stretches, start) { is_unbroken(stretches, start) }
+
   from = stretches.last()?.to else start
   if to <= from { return }
 
