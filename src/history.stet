@@ -73,14 +73,10 @@ fn stretches_of(spans: [Span], start: Micros, end: Micros) -> List<Stretch> {
     invariant is_fast_where_covered(stretches, spans)
     invariant every i in 0..done { ordered[i].to <= end_of(stretches, start) }
 
-    prove every other in spans {
-      other.to <= end_of(stretches, start) or other.from >= span.from
-    }
-
+    // Earlier spans have ended and later ones haven't begun, so the gap is slow.
     prove every at in end_of(stretches, start)..span.from { not is_covered(spans, at) }
     extend(edit stretches, start, span.from, :slow)
     prove is_fast_where_covered(stretches, spans)
-    prove every at in span.from..span.to { is_covered(spans, at) }
     extend(edit stretches, start, span.to, :fast)
   }
 

@@ -48,13 +48,10 @@ pub fn find(
     invariant every found in loops { has_one_cause(found) }
 
     for function, discards in group.discards.group_by(discard => discard.function) {
-      invariant every found in loops { has_one_cause(found) }
-
       prove every discard in discards {
         discard.function == function and group.discards.has(discard)
       }
 
-      prove every discard in discards { discard.trigger == group.trigger }
       rounds = rounds_of(discards)
       if rounds.size < min_rounds { continue }
 

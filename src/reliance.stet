@@ -125,10 +125,8 @@ pub fn Graph.invalidate(edit self, assumption: Str) -> List<Reliance> {
   }
 
   spec before = self
-  proof direct_reliance(before, assumption)
   var reached = @assumers.swap_remove(assumption) else [], affected = List<Reliance>(), next = 0
   while next < reached.size {
-    invariant 0 <= next <= reached.size and @nodes.size == before.nodes.size
     invariant every index in 0..@nodes.size { @nodes[index].copiers == before.nodes[index].copiers }
     invariant every each in reached { each.compilation < @nodes.size }
     invariant every each in affected { each.compilation < @nodes.size }

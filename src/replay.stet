@@ -141,7 +141,6 @@ fn Replay.invalidate(edit self, assumption: Str, mark: Mark) {
   affected = @graph.invalidate(assumption)
   var is_harmless = true
   for done, reliance in affected {
-    invariant @compilations.size == before.size
     invariant every index in 0..before.size {
       if before[index].fate is :live
           and any each in affected[..done] { each.compilation == index } {

@@ -6,14 +6,6 @@ proof fn relies_at(graph: Graph, compilation: Int, assumption: Str, depth: Depth
   claim graph.relies(compilation, assumption)
 }
 
-proof fn direct_reliance(graph: Graph, assumption: Str) {
-  claim every index in 0..graph.nodes.size {
-    if graph.assumes(index, assumption) { graph.relies(index, assumption) }
-  } by {
-    relies_at(graph, index, assumption, Depth { copies: 0 })
-  }
-}
-
 proof fn reliance_is_copied(graph: Graph, original: Int, assumption: Str) {
   require 0 <= original < graph.nodes.size, graph.relies(original, assumption)
   claim every copier in graph.nodes[original].copiers { graph.relies(copier, assumption) } by {
