@@ -17,3 +17,22 @@
 4. Each compilation's time is charged as waste at most once.
 5. A function is shown as fast exactly while it has installed code, and its history has no gaps.
 6. A log that contradicts itself is refused, with the line at fault, and gives no report.
+
+## Other rules
+- Events with equal times happen in the order of their lines.
+- Names are compared exactly, with case and inner blanks. An assumption and a stated reason are
+  different triggers even if they're spelled alike.
+- A compilation's first discard or retirement stands. Later ones are accepted and change nothing.
+- Code that's discarded before its `install` never runs.
+- An assumption can be made again after it breaks. Breaking one that nobody relies on is allowed,
+  and is counted in the report, since it may be a misspelling.
+- A function may have several live versions. A new one doesn't replace an old one without `retire`.
+- A `discard` or `retire` doesn't affect copies of that code, and they still rely on its assumptions.
+- Copying code that relied on an assumption that has since broken is a fault in the log.
+- A copy of a function's source has only the assumptions that are logged for that copy.
+- A function's history starts at its first `compile`. Copies in its callers don't make it fast, and
+  a function that's only ever inlined has no history.
+- If a compilation relied on a broken assumption in several ways, the report names the function
+  that's the fewest compiled copies away, and of those the first that was logged.
+- Other triggers in between don't split a loop. A function has at most one loop for each trigger.
+- A compilation that's unfinished when the log ends counts as compiling time, and not as waste.
