@@ -46,8 +46,8 @@ Functions, longest slow first (# fast, . slow, + both)
     4.000  1,996.000         2  |+###############################|  Money.round
 ```
 
-It exits with 0 after a report, 1 for a faulty log (naming the line), and 2 for a wrong option, an
-unknown function or a file that can't be read.
+It exits with 0 after a report, 1 for a faulty log (naming the line), 2 for a wrong option, an
+unknown function or a file that can't be read, and 3 if the report couldn't be written.
 
 ## The log
 Each line is a time in whole microseconds, which never goes back, and then an event. An id is any
@@ -74,7 +74,7 @@ Blank lines and lines that begin with `#` are skipped.
 - **Waste** is the time from `compile` to `install` of each discarded compilation, or to its discard
   if it was never installed. A loop's waste is a part of its trigger's.
 - A **loop** is one function being discarded for one trigger in three or more **rounds**. Each round
-  discards code that was started after the round before began.
+  discards code that was started after the previous round's first discard.
 - A loop has **settled** if, after its last discard, the function stayed fast for more than twice
   the longest time between two rounds. Otherwise it's *still going*, or it *stopped* if the log goes
   on for longer than that.
@@ -82,11 +82,11 @@ Blank lines and lines that begin with `#` are skipped.
 ## What's proved, and what's tested
 Proved, for every call that returns:
 - A break discards every live compilation that relies on the assumption, through any depth of
-  copies, and changes no other. Reading the lines, and matching their ids to compilations, is only
-  tested.
+  copies, and changes no other. Reading the lines, and recording each `assume` and `inline` against
+  the right compilation, is only tested.
 - Once a compilation is discarded or retired, no later line changes its fate.
-- Each trigger has one group, and the groups' waste adds up to exactly the compiling time of the
-  discarded compilations.
+- No two groups share a trigger, and their waste adds up to exactly the compiling time of the
+  discarded compilations. A loop's share of that is only tested.
 - All of a loop's discards have the same trigger and the same function. That every loop is found,
   its number of rounds and whether it settled are only tested.
 - Given the spans in which a function had code installed, its stretches have no gaps or overlaps,
