@@ -10,22 +10,38 @@ import ./run { Run, Trigger }
 import ./waste
 
 const functions: List<Text> = ["f", "g"]
+const inlined_functions: List<Text> = ["f", "g", "h", "i"]
 const reasons: List<Text> = ["a", "b", "c"]  // for assumptions and stated reasons alike
 
-data Version {
+pub data Code { id: Text, function: Text }
+
+// `distance` counts the compiled copies that it came through, and `line` is that of its `assume`.
+pub data Assumption { name: Text, made_in: Text, distance: Int, line: Int }
+
+pub data Version {
+  id: Text,
   function: Text,
   started: Int,
   start_line: Int,
-  ids: List<Text>,  // its own, and then those of the functions that it inlined
-  assumptions: List<Text> = [],
+  codes: List<Code>,  // its own, and then those of the functions that it inlined
+  assumptions: List<Assumption> = [],
   is_broken: Bool = false,
   installed: Int? = none,
   ended: Int? = none,
   end_line: Int = 0,
   trigger: Trigger? = none,
+  through: Text? = none,
 }
 
-data Model { versions: List<Version> = [], now: Int = 0, line: Int = 0 }
+// A line of the log, and whether it's legal there. The model passes over one that isn't.
+pub data Line { at: Int, event: Text, is_legal: Bool }
+
+pub data Model {
+  lines: List<Line> = [],
+  versions: List<Version> = [],
+  now: Int = 0,
+  discards_by_break: List<Int> = [],  // how many versions each `invalidate` discarded
+}
 
 fn Version.end(edit self, at: Int, line: Int, take trigger: Trigger?) {
   if @ended is not none { return }
@@ -34,79 +50,121 @@ fn Version.end(edit self, at: Int, line: Int, take trigger: Trigger?) {
   @trigger = trigger
 }
 
+fn Model.invalidate(edit self, name: Str, line: Int) {
+  var discards = 0
+  for edit version in @versions {
+    nearest = copy version.assumptions
+        .filter(each => each.name == name)
+        .min_by(each => (each.distance, each.line))
+      else continue
+    version.is_broken = true
+    if version.ended is not none { continue }
+
+    version.end(@now, line, :broken(name))
+    if nearest.made_in != version.function { version.through = nearest.made_in }
+    discards += 1
+  }
+
+  @discards_by_break.push(discards)
+}
+
 // Makes up the next line and applies it. Also returns whether it's legal.
 fn Model.step(edit self, edit rng: random.Rng) -> (Text, Bool) {
-  @line += 1
+  line = @lines.size + 1
   @now += rng.below(2)
-  new_id = "c{@line}"
-  function = functions[rng.below(2)]
+  new_id = "c{line}"
   reason = reasons[rng.below(3)]
-  kind = if @versions.is_empty() { 0 } else { rng.below(16) }
+  kind = rng.below(if @versions.is_empty() { 5 } else { 16 })
   if kind < 3 {
-    @versions.push(Version { function, started: @now, start_line: @line, ids: [new_id] })
+    function = functions[rng.below(2)]
+    codes: List<Code> = [Code { id: new_id, function }]
+    @versions.push(Version { id: new_id, function, started: @now, start_line: line, codes })
     return ("compile {new_id} {function}", true)
   }
 
   if kind < 5 {
-    for edit version in @versions {
-      if not version.assumptions.has(reason) { continue }
-      version.is_broken = true
-      version.end(@now, @line, :broken(reason))
-    }
-
+    @invalidate(reason, line)
     return ("invalidate {reason}", true)
   }
 
   original = copy @versions[@versions.size - 1 - rng.below(min(@versions.size, 5))]
   edit version = @versions[@versions.size - 1 - rng.below(min(@versions.size, 2))]
-  id = copy version.ids[0]
-  inner_id = copy version.ids[rng.below(version.ids.size)]
+  code = copy version.codes[rng.below(version.codes.size)]
   is_open = version.installed is none
   match kind {
     5..=7 => {
-      if is_open { version.assumptions.push(reason) }
-      ("assume {inner_id} {reason}", is_open)
+      made = Assumption { name: reason, made_in: code.function, distance: 0, line }
+      if is_open { version.assumptions.push(made) }
+      ("assume {code.id} {reason}", is_open)
     }
     8 => {
-      if is_open { version.ids.push(new_id) }
-      ("inline {inner_id} {new_id} {function}", is_open)
+      function = inlined_functions[rng.below(4)]
+      if is_open { version.codes.push(Code { id: new_id, function }) }
+      ("inline {code.id} {new_id} {function}", is_open)
     }
     9..=11 => {
       is_legal = is_open and original.installed is not none and not original.is_broken
-      if is_legal { version.assumptions.extend(original.assumptions) }
-      ("inline {inner_id} {original.ids[0]}", is_legal)
+      copied = original.assumptions.map(each => Assumption { ..each, distance: each.distance + 1 })
+      if is_legal { version.assumptions.append(copied) }
+      ("inline {code.id} {original.id}", is_legal)
     }
     12..=14 => {
       if is_open { version.installed = @now }
-      ("install {id}", is_open)
+      ("install {version.id}", is_open)
     }
     else => {
-      version.end(@now, @line, if reason == "c" { none } else { :stated(reason) })
-      (if reason == "c" { "retire {id}" } else { "discard {id} {reason}" }, true)
+      version.end(@now, line, if reason == "c" { none } else { :stated(reason) })
+      (if reason == "c" { "retire {version.id}" } else { "discard {version.id} {reason}" }, true)
     }
   }
 }
 
-fn Model.is_fast(self, function: Str, at: Int) -> Bool {
+// Makes up a whole log.
+pub fn Model.random(edit rng: random.Rng) -> Model {
+  var model = Model { now: rng.below(10) }
+  for _ in 0..rng.below(150) {
+    (event, is_legal) = model.step(edit rng)
+    model.lines.push(Line { at: model.now, event, is_legal })
+  }
+
+  // Some version nearly always survives, so half the logs retire them all.
+  if rng.below(2) == 0 {
+    for edit version in model.versions {
+      model.lines.push(Line { at: model.now, event: "retire {version.id}", is_legal: true })
+      version.end(model.now, model.lines.size, none)
+    }
+  }
+
+  model.now += rng.below(100)
+  model.lines.push(Line { at: model.now, event: "end", is_legal: true })
+  model
+}
+
+// Lines that aren't legal become comments, so that the others keep their numbers.
+pub fn Model.sound_log(self, tick: Int) -> List<Text> {
+  @lines.map(line => "{if line.is_legal { "" } else { "# " }}{line.at * tick} {line.event}")
+}
+
+pub fn Model.is_fast(self, function: Str, at: Int) -> Bool {
   @versions.any(
     each => each.function == function and (each.installed else @now) <= at < (each.ended else @now)
   )
 }
 
-fn waste_of(versions: [Version]) -> Int {
+pub fn waste_of(versions: [Version]) -> Int {
   versions.sum(
     each => (each.installed else each.ended else panic("it was discarded")) - each.started
   )
 }
 
 // Returns the times of the longest chain of discards in which each version follows the last.
-fn round_times(versions: [Version], after_line: Int = 0) -> List<Int> {
+pub fn round_times(versions: [Version], after_line: Int = 0) -> List<Int> {
   first = versions.filter(each => each.start_line > after_line).min_by(each => each.end_line)
     else return []
   [first.ended else panic("it was discarded")] + round_times(versions, first.end_line)
 }
 
-fn Model.outcome(self, function: Str, rounds: [Int], last: Int) -> Str {
+pub fn Model.outcome(self, function: Str, rounds: [Int], last: Int) -> Str {
   var gap = 0, streak = 0
   for index in 1..rounds.size { gap = max(gap, rounds[index] - rounds[index - 1]) }
   for at in last..@now {
@@ -118,7 +176,7 @@ fn Model.outcome(self, function: Str, rounds: [Int], last: Int) -> Str {
 }
 
 fn Model.findings(self, min_rounds: Int) -> List<Text> {
-  var found = @versions.map(each => "{each.ids[0]} ended {each.ended else -1}")
+  var found = @versions.map(each => "{each.id} ended {each.ended else -1} {each.through else ""}")
   for function in functions {
     first = @versions.first_where(each => each.function == function) else continue
     for at in first.started..@now {
@@ -147,7 +205,11 @@ fn Model.findings(self, min_rounds: Int) -> List<Text> {
 }
 
 fn findings_of(run: Run, min_rounds: loops.RoundCount) -> List<Text> {
-  var found = run.compilations.map(each => "{each.id} ended {each.ended()?.at else -1}")
+  var found = run.compilations.map(each => {
+    through = if each.fate is :discarded(_, _, some(function)) { function } else { "" }
+    "{each.id} ended {each.ended()?.at else -1} {through}"
+  })
+
   histories = history.histories(run)
   for each in histories {
     for stretch in each.stretches {
@@ -181,23 +243,12 @@ fn is_accepted(edit state: Replay, line: Str, number: Int) -> Bool {
 
 // Returns what both found.
 fn compare_on_random_log(seed: u64) -> List<Text> {
-  var rng = random.new(seed), model = Model {}, state = Replay.new()
-  for _ in 0..rng.below(150) {
-    (event, is_legal) = model.step(edit rng)
-    expect is_accepted(edit state, "{model.now} {event}", model.line) == is_legal
+  var rng = random.new(seed), state = Replay.new()
+  model = Model.random(edit rng)
+  for index, line in model.lines {
+    expect is_accepted(edit state, "{line.at} {line.event}", index + 1) == line.is_legal
   }
 
-  // Some version nearly always survives, so half the logs retire them all.
-  if rng.below(2) == 0 {
-    for edit version in model.versions {
-      model.line += 1
-      version.end(model.now, model.line, none)
-      expect is_accepted(edit state, "{model.now} retire {version.ids[0]}", model.line)
-    }
-  }
-
-  model.now += rng.below(100)
-  expect is_accepted(edit state, "{model.now} end", model.line + 1)
   min_rounds = 2 + rng.below(2)
   expected = model.findings(min_rounds)
   expect findings_of(state.finish(), min_rounds) == expected
