@@ -33,6 +33,8 @@
 - A function's history starts at its first `compile`. Copies in its callers don't make it fast, and
   a function that's only ever inlined has no history.
 - If a compilation relied on a broken assumption in several ways, the report names the function
-  that's the fewest compiled copies away, and of those the first that was logged.
+  that's the fewest compiled copies away, and of those the one whose `assume` line came first.
 - Other triggers in between don't split a loop. A function has at most one loop for each trigger.
 - A compilation that's unfinished when the log ends counts as compiling time, and not as waste.
+- In the report, loops go by their waste, most first. Rows that tie go by their first compilation,
+  and loops that tie go by their trigger's first, and then by their own.

@@ -1,5 +1,8 @@
 // These tests run the real main on a simulated machine.
+import random
 import server/scenarios { CommandResult, run_command }
+import ./model { Model }
+import ./model_report { Report }
 
 const small_log = "# A comment\r\n0 compile 1 f\r\n\r\n1500 install 1\r\n3200 end"
 
@@ -112,4 +115,43 @@ test "a damaged log gives a report or a line number, and never a panic" (
       expect outcome.stderr.starts_with("deopts: line ")
     }
   })
+}
+
+// Returns the two reports that both gave.
+fn compare_reports_on_random_log(seed: u64) -> Text {
+  var rng = random.new(seed)
+  model = Model.random(edit rng)
+  expected = Report { model, tick: [1, 250, 123_456_789][rng.below(3)] }
+  input = model.sound_log(expected.tick).join("\n")
+  min_rounds = 2 + rng.below(2)
+  summary = expected.summary(min_rounds)
+  histories = expected.histories()
+  with_tool(() => {
+    options = if min_rounds == 3 { "" } else { "--rounds {min_rounds}" }
+    expect run_command(options, input: input) == CommandResult { stdout: summary }
+    expect run_command("--histories", input: input) == CommandResult { stdout: histories }
+  })
+
+  summary + histories
+}
+
+test "every byte of both reports is as the model has it" (seed: u64) with scenarios {
+  _ = compare_reports_on_random_log(seed)
+}
+
+test "the random logs reach every part of the reports" with scenarios {
+  reports = List.filled_by(60, seed => compare_reports_on_random_log(u64(seed)))
+  for wording in [
+    "never settle: none",
+    "never settle: 2",
+    "that settled: 2",
+    "made in its copy of",
+    "still going",
+    "stopped, but",
+    "(in its copy of",
+    "still compiling",
+    "| ",
+  ] {
+    expect reports.any(report => report.contains(wording))
+  }
 }

@@ -1,0 +1,239 @@
+// The text that the program should print for one of the model's logs, written from README.md. It
+// shares no code with the program's reports. The model counts time in ticks, and a tick is `tick`
+// microseconds in the log.
+import ./model { Model, Version, round_times, waste_of }
+import ./run { Trigger }
+
+pub data Report { model: Model, tick: Int }
+
+// One entry of a list in the report, and the number that it's ranked by.
+data Ranked<T> { weight: Int, item: T }
+
+// Heaviest first. Those that tie keep their order.
+fn ranked<T: Copy>(take entries: List<Ranked<T>>) -> List<T> {
+  var items = List<T>()
+  while entries.find_max_by(each => each.weight) is some(index) {
+    items.push(entries.remove(index).item)
+  }
+
+  items
+}
+
+fn distinct<T: Equal + Copy>(items: [T]) -> List<T> {
+  var seen = List<T>()
+  for item in items { seen.push_unique(item) }
+  seen
+}
+
+fn counted(number: Int, noun: Str) -> Text { number.with_noun(noun, "{noun}s") }
+
+// Each letter of `sides` aligns a column to the left or the right.
+fn grid(sides: Str, rows: [List<Text>]) -> Text {
+  var text = ""
+  for row in rows {
+    var line = ""
+    for column, cell in row {
+      width = rows.map(each => each[column].size).max() else 0
+      line.add("  {if sides[column] == 'r' { cell.pad_start(width) } else { cell.pad_end(width) }}")
+    }
+
+    text.add("{line.trim_end()}\n")
+  }
+
+  text
+}
+
+fn trigger_text(trigger: Trigger) -> Text {
+  match trigger {
+    :broken(name) => "broken assumption: {name}"
+    :stated(name) => "stated reason: {name}"
+  }
+}
+
+fn Report.ms(self, ticks: Int) -> Text {
+  micros = ticks * @tick
+  "{(micros / 1000).with_commas()}.{(micros % 1000).zero_pad(3)}"
+}
+
+fn Report.start(self) -> Int { @model.lines[0].at }
+
+fn Report.functions(self) -> List<Text> { distinct(@model.versions.map(each => each.function)) }
+
+fn Report.triggers(self) -> List<Trigger> {
+  distinct(@model.versions.filter_map(each => each.trigger))
+}
+
+fn Report.compile_time(self, version: Version) -> Int {
+  (version.installed else version.ended else @model.now) - version.started
+}
+
+// What the function did in each tick of the run: '#' for fast, '.' for slow, or ' ' before it
+// began.
+fn Report.speeds(self, function: Str) -> List<u8> {
+  List.filled_by(@model.now - @start(), index => {
+    at = @start() + index
+    has_begun = @model.versions.any(each => each.function == function and each.started <= at)
+    if @model.is_fast(function, at) { '#' } else if has_begun { '.' } else { ' ' }
+  })
+}
+
+pub fn Report.summary(self, min_rounds: Int) -> Text {
+  if @model.versions.is_empty() { return "The log has no compilations.\n" }
+
+  never_settle = @loops_section(min_rounds, false) else "none\n"
+  var text = "{@overview()}\nLoops that never settle: {never_settle}"
+  if @loops_section(min_rounds, true) is some(settled) {
+    text.add("\nLoops that settled: {settled}")
+  }
+
+  if not @triggers().is_empty() {
+    text.add("\nDiscards by trigger, most waste first\n{@triggers_table()}")
+  }
+
+  "{text}\nFunctions, longest slow first (# fast, . slow, + both)\n{@functions_table()}"
+}
+
+fn Report.overview(self) -> Text {
+  discarded = @model.versions.filter(each => each.trigger is not none)
+  compilations = counted(@model.versions.size, "compilation")
+  functions = counted(@functions().size, "function")
+  breaks = counted(@model.discards_by_break.size, "invalidation")
+  harmless = @model.discards_by_break.count(discards => discards == 0)
+  total = @ms(@model.versions.sum(each => @compile_time(each)))
+  wasted = "{@ms(waste_of(discarded))} ms was wasted in {counted(discarded.size, "discard")}"
+  """
+    The log covers {@ms(@model.now - @start())} ms, with {compilations} of {functions}.
+    It has {breaks}, of which {harmless} discarded nothing.
+    Compiling took {total} ms, of which {wasted}.
+
+    """
+}
+
+fn Report.loops_section(self, min_rounds: Int, has_settled: Bool) -> Text? {
+  var entries = List<Ranked<Text>>()
+  for trigger in @triggers() {
+    group = @model.versions.filter(each => each.trigger == trigger)
+    for function in distinct(group.map(each => each.function)) {
+      own = group.filter(each => each.function == function)
+      rounds = round_times(own)
+      last = own.filter_map(each => each.ended).max() else panic("it was discarded")
+      outcome = @model.outcome(function, rounds, last)
+      if rounds.size < min_rounds or (outcome == "settled") != has_settled { continue }
+
+      var entry = "  {function}\n    {trigger_text(trigger)}\n"
+      copies = distinct(own.filter_map(each => each.through))
+      if not copies.is_empty() { entry.add("    made in its copy of {copies.join(", ")}\n") }
+      entry.add("    {@ms(waste_of(own))} ms wasted in {rounds.size} rounds, ")
+      entry.add("with discards from {@ms(rounds[0])} to {@ms(last)} ms\n")
+      quiet = @ms(@model.now - last)
+      if outcome == "ongoing" {
+        entry.add("    still going: the last discard is {quiet} ms before the log ends\n")
+      } else if outcome == "left_slow" {
+        entry.add("    stopped, but the function never stayed fast in the {quiet} ms since\n")
+      }
+
+      entries.push(Ranked { weight: waste_of(own), item: entry })
+    }
+  }
+
+  if entries.is_empty() { return none }
+  "{entries.size}, wasting {@ms(entries.sum(each => each.weight))} ms\n{ranked(entries).join("")}"
+}
+
+fn Report.triggers_table(self) -> Text {
+  rows = @triggers().map(trigger => {
+    group = @model.versions.filter(each => each.trigger == trigger)
+    times = distinct(group.map(each => each.end_line)).size
+    functions = distinct(group.map(each => each.function)).size
+    item: List<Text> = [
+      @ms(waste_of(group)),
+      "{times}",
+      "{group.size}",
+      "{functions}",
+      trigger_text(trigger),
+    ]
+    Ranked { weight: waste_of(group), item }
+  })
+
+  headings: List<Text> = ["wasted ms", "times", "discards", "functions", "trigger"]
+  grid("rrrrl", [headings] + ranked(rows))
+}
+
+fn Report.functions_table(self) -> Text {
+  rows = @functions().map(function => {
+    speeds = @speeds(function)
+    slow = speeds.count(speed => speed == '.')
+    fast = speeds.count(speed => speed == '#')
+    compiled = @model.versions.count(each => each.function == function)
+    item: List<Text> = [@ms(slow), @ms(fast), "{compiled}", timeline(speeds), function]
+    Ranked { weight: slow, item }
+  })
+
+  headings: List<Text> = ["slow ms", "fast ms", "compiled", "timeline", "function"]
+  grid("rrrll", [headings] + ranked(rows))
+}
+
+// Each tick is cut into 32 slivers, so that every cell has a whole number of them.
+fn timeline(speeds: [u8]) -> Text {
+  slivers = List.filled_by(speeds.size * 32, index => speeds[index / 32])
+  var text = "|"
+  for index in 0..32 {
+    cell = slivers[index * speeds.size..(index + 1) * speeds.size]
+    text.add(match (cell.has('#'), cell.has('.')) {
+      (true, true) => "+"
+      (true, false) => "#"
+      (false, true) => "."
+      (false, false) => " "
+    })
+  }
+
+  "{text}|"
+}
+
+pub fn Report.histories(self) -> Text {
+  @functions()
+    .map(name => "History of {name}\n{@stretches_table(name)}\n{@compilations_table(name)}")
+    .join("\n")
+}
+
+fn Report.stretches_table(self, function: Str) -> Text {
+  var rows: List<List<Text>> = [["from ms", "to ms", "length ms", "speed"]], from = @start()
+  for same in @speeds(function).chunks_by(speed => speed) {
+    speed = if same[0] == '#' { "fast" } else { "slow" }
+    if same[0] != ' ' {
+      rows.push([@ms(from), @ms(from + same.size), @ms(same.size), speed])
+    }
+
+    from += same.size
+  }
+
+  grid("rrrl", rows)
+}
+
+fn Report.compilations_table(self, function: Str) -> Text {
+  var rows: List<List<Text>> = [["id", "line", "started ms", "compiling ms", "ended ms", "fate"]]
+  for version in @model.versions.filter(each => each.function == function) {
+    rows.push([
+      version.id,
+      "{version.start_line}",
+      @ms(version.started),
+      @ms(@compile_time(version)),
+      version.ended.map(at => @ms(at)) else "-",
+      fate_text(version),
+    ])
+  }
+
+  grid("lrrrrl", rows)
+}
+
+fn fate_text(version: Version) -> Text {
+  if version.trigger is some(trigger) {
+    trigger_text(trigger) + (version.through.map(name => " (in its copy of {name})") else "")
+  } else if version.ended is not none {
+    "retired"
+  } else if version.installed is not none {
+    "live"
+  } else {
+    "still compiling"
+  }
+}
