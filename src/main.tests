@@ -122,7 +122,7 @@ fn compare_reports_on_random_log(seed: u64) -> Text {
   var rng = random.new(seed)
   model = Model.random(edit rng)
   expected = Report { model, tick: [1, 250, 123_456_789][rng.below(3)] }
-  input = model.sound_log(expected.tick).join("\n")
+  input = model.text(expected.tick)
   min_rounds = 2 + rng.below(2)
   summary = expected.summary(min_rounds)
   histories = expected.histories()
@@ -154,4 +154,21 @@ test "the random logs reach every part of the reports" with scenarios {
   ] {
     expect reports.any(report => report.contains(wording))
   }
+}
+
+test "a log with faults is refused at the first, whichever report was asked for" (seed: u64)
+    with scenarios {
+  var rng = random.new(seed)
+  model = Model.random(edit rng)
+  from = rng.below(model.lines.size)
+  index = from
+    + (model.lines[from..].find_where(line => line.fault is not none)
+      else panic("the last line is faulty"))
+  stderr = "deopts: line {index + 1}: {model.lines[index].fault else ""}\n"
+  with_tool(() => {
+    for options in ["", "--histories", "-f f", "-f unknown"] {
+      expect run_command(options, input: model.text(1, from))
+        == CommandResult { exit_code: 1, stderr }
+    }
+  })
 }

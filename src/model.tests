@@ -33,8 +33,8 @@ pub data Version {
   through: Text? = none,
 }
 
-// A line of the log, and whether it's legal there. The model passes over one that isn't.
-pub data Line { at: Int, event: Text, is_legal: Bool }
+// A line of the log, and any fault that it has there. The model passes over a faulty line.
+pub data Line { at: Int, event: Text, fault: Text? = none }
 
 pub data Model {
   lines: List<Line> = [],
@@ -48,6 +48,13 @@ fn Version.end(edit self, at: Int, line: Int, take trigger: Trigger?) {
   @ended = at
   @end_line = line
   @trigger = trigger
+}
+
+fn Version.fault_in_copying(self) -> Text? {
+  refusal = "compilation {@id} can't be copied"
+  if @installed is none { return "{refusal} before it's installed" }
+  if @is_broken { return "{refusal}, since it relied on a broken assumption" }
+  none
 }
 
 fn Model.invalidate(edit self, name: Str, line: Int) {
@@ -68,81 +75,135 @@ fn Model.invalidate(edit self, name: Str, line: Int) {
   @discards_by_break.push(discards)
 }
 
-// Makes up the next line and applies it. Also returns whether it's legal.
-fn Model.step(edit self, edit rng: random.Rng) -> (Text, Bool) {
+// Makes up the next line and applies it. Also returns its fault, if it has one.
+fn Model.step(edit self, edit rng: random.Rng, planned_kind: Int?) -> (Text, Text?) {
   line = @lines.size + 1
   @now += rng.below(2)
   new_id = "c{line}"
-  reason = reasons[rng.below(3)]
-  kind = rng.below(if @versions.is_empty() { 5 } else { 16 })
+  reason = reasons[rng.below(if planned_kind is none { 3 } else { 2 })]
+  kind = if @versions.is_empty() { rng.below(5) } else { planned_kind else rng.below(16) }
   if kind < 3 {
     function = functions[rng.below(2)]
     codes: List<Code> = [Code { id: new_id, function }]
     @versions.push(Version { id: new_id, function, started: @now, start_line: line, codes })
-    return ("compile {new_id} {function}", true)
+    return ("compile {new_id} {function}", none)
   }
 
   if kind < 5 {
     @invalidate(reason, line)
-    return ("invalidate {reason}", true)
+    return ("invalidate {reason}", none)
   }
 
   original = copy @versions[@versions.size - 1 - rng.below(min(@versions.size, 5))]
   edit version = @versions[@versions.size - 1 - rng.below(min(@versions.size, 2))]
   code = copy version.codes[rng.below(version.codes.size)]
   is_open = version.installed is none
+  fault: Text? = if is_open { none } else { "compilation {version.id} is already installed" }
   match kind {
     5..=7 => {
       made = Assumption { name: reason, made_in: code.function, distance: 0, line }
       if is_open { version.assumptions.push(made) }
-      ("assume {code.id} {reason}", is_open)
+      ("assume {code.id} {reason}", fault)
     }
     8 => {
       function = inlined_functions[rng.below(4)]
       if is_open { version.codes.push(Code { id: new_id, function }) }
-      ("inline {code.id} {new_id} {function}", is_open)
+      ("inline {code.id} {new_id} {function}", fault)
     }
     9..=11 => {
-      is_legal = is_open and original.installed is not none and not original.is_broken
+      copy_fault = fault else original.fault_in_copying()
       copied = original.assumptions.map(each => Assumption { ..each, distance: each.distance + 1 })
-      if is_legal { version.assumptions.append(copied) }
-      ("inline {code.id} {original.id}", is_legal)
+      if copy_fault is none { version.assumptions.append(copied) }
+      ("inline {code.id} {original.id}", copy_fault)
     }
     12..=14 => {
       if is_open { version.installed = @now }
-      ("install {version.id}", is_open)
+      ("install {version.id}", fault)
     }
     else => {
       version.end(@now, line, if reason == "c" { none } else { :stated(reason) })
-      (if reason == "c" { "retire {version.id}" } else { "discard {version.id} {reason}" }, true)
+      (if reason == "c" { "retire {version.id}" } else { "discard {version.id} {reason}" }, none)
     }
   }
 }
 
-// Makes up a whole log.
+// Makes up a line whose time or id is wrong, or returns none if the log has nothing to get wrong.
+fn Model.slip(self, edit rng: random.Rng) -> Line? {
+  version = try rng.choice(@versions)
+  code = try rng.choice(version.codes)
+  host = try @versions.last_where(each => each.installed is none)
+  uses: List<Text> = ["install @", "discard @ a", "retire @", "inline {host.id} @"]
+  (event, fault): (Text, Text) = match rng.below(4) {
+    0 => {
+      previous = try @lines.last_where(line => line.fault is none)
+      if previous.at == 0 { return none }
+      fault = "the time is before the previous event's, {previous.at}"
+      return Line { at: previous.at - 1, event: "invalidate a", fault }
+    }
+    1 => {
+      all_uses = uses + ["assume @ a", "inline @ new f", "inline @ {version.id}"]
+      use = try rng.choice(all_uses)
+      (use.replace("@", "nobody"), "no earlier line has introduced the id nobody")
+    }
+    2 => {
+      start = if rng.below(2) == 0 { "compile" } else { "inline {host.id}" }
+      ("{start} {code.id} f", "the id {code.id} is already in use")
+    }
+    else => {
+      copies = @versions.flat_map(each => copy each.codes[1..])
+      inlined = try rng.choice(copies)
+      use = try rng.choice(uses)
+      (use.replace("@", inlined.id), "{inlined.id} is an inlined copy, and not a compilation")
+    }
+  }
+
+  Line { at: @now, event, fault }
+}
+
+// The kinds of line in one round of a loop: compile, inline, assume twice, copy, install and break.
+const round_kinds = [0, 8, 5, 5, 9, 12, 3]
+
+// Makes up a whole log. Loops are rare by chance, so half the logs mostly go round and round.
 pub fn Model.random(edit rng: random.Rng) -> Model {
   var model = Model { now: rng.below(10) }
-  for _ in 0..rng.below(150) {
-    (event, is_legal) = model.step(edit rng)
-    model.lines.push(Line { at: model.now, event, is_legal })
+  goes_round = rng.below(2) == 0
+  length = rng.below(150) + if goes_round { 70 } else { 0 }
+  for index in 0..length {
+    is_planned = goes_round and rng.below(6) > 0
+    planned_kind = if is_planned { some(round_kinds[index % round_kinds.size]) } else { none }
+    (event, fault) = model.step(edit rng, planned_kind)
+    model.lines.push(Line { at: model.now, event, fault })
+    if rng.below(8) == 0 and model.slip(edit rng) is some(line) { model.lines.push(line) }
   }
 
   // Some version nearly always survives, so half the logs retire them all.
   if rng.below(2) == 0 {
     for edit version in model.versions {
-      model.lines.push(Line { at: model.now, event: "retire {version.id}", is_legal: true })
+      model.lines.push(Line { at: model.now, event: "retire {version.id}" })
       version.end(model.now, model.lines.size, none)
     }
   }
 
   model.now += rng.below(100)
-  model.lines.push(Line { at: model.now, event: "end", is_legal: true })
+  model.lines.push(Line { at: model.now, event: "end" })
+  model.lines.push(Line {
+    at: model.now,
+    event: "invalidate a",
+    fault: "the log has already ended",
+  })
+
   model
 }
 
-// Lines that aren't legal become comments, so that the others keep their numbers.
-pub fn Model.sound_log(self, tick: Int) -> List<Text> {
-  @lines.map(line => "{if line.is_legal { "" } else { "# " }}{line.at * tick} {line.event}")
+// Faulty lines before `faults_from` become comments, so that the others keep their numbers.
+pub fn Model.text(self, tick: Int, faults_from: Int = Int.max_value()) -> Text {
+  var text = ""
+  for index, line in @lines {
+    if line.fault is not none and index < faults_from { text.add("# ") }
+    text.add("{line.at * tick} {line.event}\n")
+  }
+
+  text
 }
 
 pub fn Model.is_fast(self, function: Str, at: Int) -> Bool {
@@ -235,10 +296,10 @@ fn findings_of(run: Run, min_rounds: loops.RoundCount) -> List<Text> {
   found.sorted()
 }
 
-fn is_accepted(edit state: Replay, line: Str, number: Int) -> Bool {
+fn refusal_of(edit state: Replay, line: Str, number: Int) -> Text? {
   entry = log.parse(line) else panic("the line has an event")
-  state.apply(entry, number) catch _ { return false }
-  true
+  state.apply(entry, number) catch e { return e.message() }
+  none
 }
 
 // Returns what both found.
@@ -246,7 +307,7 @@ fn compare_on_random_log(seed: u64) -> List<Text> {
   var rng = random.new(seed), state = Replay.new()
   model = Model.random(edit rng)
   for index, line in model.lines {
-    expect is_accepted(edit state, "{line.at} {line.event}", index + 1) == line.is_legal
+    expect refusal_of(edit state, "{line.at} {line.event}", index + 1) == line.fault
   }
 
   min_rounds = 2 + rng.below(2)
@@ -262,5 +323,25 @@ test "the random logs reach every outcome of a loop" {
   for seed in 0..100 { found.append(compare_on_random_log(u64(seed))) }
   for outcome in loops.Outcome.all {
     expect found.count(each => each.ends_with(outcome.name)) >= 5
+  }
+}
+
+test "the random logs have every kind of contradiction" {
+  var rng = random.new(0), faults = List<Text>()
+  for _ in 0..20 {
+    faults.append(Model.random(edit rng).lines.filter_map(line => line.fault))
+  }
+
+  for wording in [
+    "time is before",
+    "already ended",
+    "already in use",
+    "no earlier line",
+    "not a compilation",
+    "already installed",
+    "before it's installed",
+    "broken assumption",
+  ] {
+    expect faults.count(fault => fault.contains(wording)) >= 5
   }
 }
