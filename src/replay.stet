@@ -1,5 +1,7 @@
 // Applies a log's entries in order, to find out what became of each compilation.
-import ./log { Entry, Micros }
+part replay_rules
+
+import ./log { Entry, Event, Micros }
 import ./reliance { Graph, Reliance }
 import ./run { Compilation, Fate, Mark, Run, Trigger }
 
@@ -40,6 +42,14 @@ pub type Replay {
   harmless_invalidations: Int = 0,
 }
   claim @graph.size() == @compilations.size
+  // A compilation's id names that compilation, and no other.
+  claim every index, each in @compilations {
+    @codes.get(each.id) is some(code) and code.compilation == index and code.inlined is none
+  }
+  claim every id, code in @codes {
+    code.compilation < @compilations.size
+      and (code.inlined is not none or @compilations[code.compilation].id == id)
+  }
   // Code that relied on a broken assumption is never live.
   claim every index in 0..@compilations.size {
     if @graph.is_stale(index) { @compilations[index].fate is not :live }
@@ -56,9 +66,19 @@ spec fn is_exact_break(before: Replay, after: [Compilation], assumption: Str) ->
   }
 }
 
-pub fn Replay.new() -> Replay { Replay {} }
+pub fn Replay.new() -> Replay {
+  claim result.compilations.is_empty() and result.codes.is_empty()
+  claim result.start is none and result.now == 0 and not result.has_ended
+
+  Replay {}
+}
 
 pub fn Replay.apply(edit self, entry: Entry, line: Int) {
+  // A line is refused if it contradicts the earlier ones, and for no other reason.
+  claim succeeds == (old self).allows(entry)
+  claim if fails { identical(self, old self) }
+  claim if succeeds { has_right_ids(old self, self, entry.event) }
+  claim if succeeds { has_right_clock(old self, self, entry) }
   claim if succeeds and entry.event is :invalidate(assumption) {
     is_exact_break(old self, @compilations, assumption)
   }
@@ -100,7 +120,7 @@ pub fn Replay.finish(take self) -> Run {
 }
 
 fn Replay.compile(edit self, id: Str, function: Str, started: Mark) {
-  @introduce(id, Code { compilation: @compilations.size, inlined: none })
+  introduce(edit @codes, id, Code { compilation: @compilations.size, inlined: none })
   @compilations.push(Compilation { id, function, started })
   @graph.add_compilation()
 }
@@ -112,7 +132,8 @@ fn Replay.assume(edit self, id: Str, assumption: Str) {
 }
 
 fn Replay.inline_source(edit self, host: Str, id: Str, function: Str) {
-  @introduce(id, Code { compilation: @unfinished_code(host).compilation, inlined: function })
+  compilation = @unfinished_code(host).compilation
+  introduce(edit @codes, id, Code { compilation, inlined: function })
 }
 
 fn Replay.inline_compiled(edit self, host: Str, original_id: Str) {
@@ -168,10 +189,10 @@ fn Replay.end_compilation(edit self, id: Str, take fate: Fate) {
   if compilation.fate is :live { compilation.fate = fate }
 }
 
-fn Replay.introduce(edit self, id: Str, take code: Code) {
-  if @codes.has(id) { fail Contradiction.id_in_use(id) }
+fn introduce(edit codes: Map<Text, Code>, id: Str, take code: Code) {
+  if codes.has(id) { fail Contradiction.id_in_use(id) }
 
-  @codes[id] = code
+  codes[id] = code
 }
 
 fn Replay.code_named(self, id: Str) -> Code {
