@@ -55,20 +55,10 @@ pub type Replay {
     if @graph.is_stale(index) { @compilations[index].fate is not :live }
   }
 
-// Whether the break discarded the live compilations that relied on it, and left the rest alone.
-spec fn is_exact_break(before: Replay, after: [Compilation], assumption: Str) -> Bool {
-  after.size == before.compilations.size and every index in 0..after.size {
-    if before.compilations[index].fate is :live and before.graph.relies(index, assumption) {
-      after[index].fate is :discarded(_, :broken(name), _) and name == assumption
-    } else {
-      after[index] == before.compilations[index]
-    }
-  }
-}
-
 pub fn Replay.new() -> Replay {
   claim result.compilations.is_empty() and result.codes.is_empty()
   claim result.start is none and result.now == 0 and not result.has_ended
+  claim result.invalidations == 0 and result.harmless_invalidations == 0
 
   Replay {}
 }
@@ -79,8 +69,9 @@ pub fn Replay.apply(edit self, entry: Entry, line: Int) {
   claim if fails { identical(self, old self) }
   claim if succeeds { has_right_ids(old self, self, entry.event) }
   claim if succeeds { has_right_clock(old self, self, entry) }
-  claim if succeeds and entry.event is :invalidate(assumption) {
-    is_exact_break(old self, @compilations, assumption)
+  claim if succeeds { has_right_counts(old self, self, entry.event) }
+  claim if succeeds {
+    has_right_compilations(old self, @compilations, entry.event, Mark { at: entry.at, line })
   }
 
   // No line changes the fate of code that has ended, so nothing is discarded twice.
@@ -110,6 +101,11 @@ pub fn Replay.apply(edit self, entry: Entry, line: Int) {
 }
 
 pub fn Replay.finish(take self) -> Run {
+  claim result.compilations == (old self).compilations
+  claim result.start == ((old self).start else result.end) and result.end == (old self).now
+  claim result.invalidations == (old self).invalidations
+  claim result.harmless_invalidations == (old self).harmless_invalidations
+
   Run {
     start: @start else @now,
     end: @now,
@@ -156,7 +152,8 @@ fn Replay.install(edit self, id: Str, mark: Mark) {
 }
 
 fn Replay.invalidate(edit self, assumption: Str, mark: Mark) {
-  claim is_exact_break(old self, @compilations, assumption)
+  claim is_exact_break(old self, @compilations, assumption, mark)
+  claim has_right_counts(old self, self, :invalidate(assumption))
 
   spec before = @compilations
   affected = @graph.invalidate(assumption)
@@ -165,11 +162,13 @@ fn Replay.invalidate(edit self, assumption: Str, mark: Mark) {
     invariant every index in 0..before.size {
       if before[index].fate is :live
           and any each in affected[..done] { each.compilation == index } {
-        @compilations[index].fate is :discarded(_, :broken(name), _) and name == assumption
+        is_discarded_by(before[index], @compilations[index], assumption, mark)
       } else {
         @compilations[index] == before[index]
       }
     }
+
+    invariant is_harmless == every index, each in before { @compilations[index] == each }
 
     edit compilation = @compilations[reliance.compilation]
     if compilation.fate is not :live { continue }

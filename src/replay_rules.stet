@@ -45,3 +45,66 @@ spec fn has_right_clock(before: Replay, after: Replay, entry: Entry) -> Bool {
     and after.now == entry.at
     and after.has_ended == (entry.event is :end)
 }
+
+// Whether the line started, installed or ended the compilations that it should, and no others.
+spec fn has_right_compilations(
+  before: Replay,
+  after: [Compilation],
+  event: Event,
+  mark: Mark,
+) -> Bool {
+  match event {
+    :compile(id, function) =>
+      after == before.compilations + [Compilation { id, function, started: mark }]
+    :invalidate(assumption) => is_exact_break(before, after, assumption, mark)
+    else => after.size == before.compilations.size and every index, each in before.compilations {
+      after[index] == after_event(each, event, mark)
+    }
+  }
+}
+
+spec fn after_event(each: Compilation, event: Event, mark: Mark) -> Compilation {
+  match event {
+    :install(id) if id == each.id => Compilation { ..each, installed: mark }
+    :discard(id, reason) if id == each.id and each.fate is :live => Compilation {
+      ..each,
+      fate: :discarded(mark, :stated(reason), none),
+    }
+    :retire(id) if id == each.id and each.fate is :live => Compilation {
+      ..each,
+      fate: :retired(mark),
+    }
+    else => each
+  }
+}
+
+// Whether the break discarded the live compilations that relied on it, and left the rest alone.
+spec fn is_exact_break(before: Replay, after: [Compilation], assumption: Str, mark: Mark) -> Bool {
+  after.size == before.compilations.size and every index, each in before.compilations {
+    if each.fate is :live and before.graph.relies(index, assumption) {
+      is_discarded_by(each, after[index], assumption, mark)
+    } else {
+      after[index] == each
+    }
+  }
+}
+
+spec fn is_discarded_by(
+  before: Compilation,
+  after: Compilation,
+  assumption: Str,
+  mark: Mark,
+) -> Bool {
+  after.fate is :discarded(_, _, through)
+    and after == Compilation { ..before, fate: :discarded(mark, :broken(assumption), through) }
+}
+
+// Whether the line counted a break, and counted it as harmless just if it discarded nothing.
+spec fn has_right_counts(before: Replay, after: Replay, event: Event) -> Bool {
+  is_break = event is :invalidate(_)
+  is_harmless = is_break
+    and every index, each in before.compilations { after.compilations.get(index) == each }
+  after.invalidations - before.invalidations == (if is_break { 1 } else { 0 })
+    and after.harmless_invalidations - before.harmless_invalidations
+      == (if is_harmless { 1 } else { 0 })
+}
