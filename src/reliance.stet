@@ -37,6 +37,10 @@ pub spec fn Graph.copies(self, copier: Int, original: Int) -> Bool {
   0 <= original < @nodes.size and any each in @nodes[original].copiers { each == copier }
 }
 
+pub spec fn Graph.is_copied(self, original: Int) -> Bool {
+  any copier: Int { @copies(copier, original) }
+}
+
 pub spec data Depth { copies: Int }
 
 // Whether the compilation made the assumption, or copied one that relies on it.
@@ -65,16 +69,47 @@ pub spec fn Graph.has_same_copies(self, other: Graph) -> Bool {
   }
 }
 
-pub fn Graph.new() -> Graph { Graph {} }
+// Whether the same compilations rely on the assumption as before, and `host` too if `is_gained`.
+pub spec fn gains(
+  before: Graph,
+  after: Graph,
+  assumption: Str,
+  host: Int,
+  is_gained: Bool,
+) -> Bool {
+  every index: Int {
+    after.relies(index, assumption)
+      == (before.relies(index, assumption) or (index == host and is_gained))
+  }
+}
+
+pub fn Graph.new() -> Graph {
+  claim every name: Text {
+    every index: Int { not result.relies(index, name) }
+  } by {
+    nobody_relies(result, name)
+  }
+
+  Graph {}
+}
 
 pub fn Graph.size(self) -> Size { @nodes.size }
 
-pub fn Graph.is_stale(self, compilation: Size) -> Bool { @nodes[compilation].is_stale }
+pub fn Graph.is_stale(self, compilation: Size) -> Bool {
+  require compilation < @size()
+
+  @nodes[compilation].is_stale
+}
 
 // Compilations are numbered from 0, in the order that they're added.
 pub fn Graph.add_compilation(edit self) {
   claim @size() == old @size() + 1 and not @is_stale(old @size())
   claim @has_same_assumptions(old self) and @has_same_copies(old self)
+  claim every name: Text {
+    every index: Int { @relies(index, name) == (old self).relies(index, name) }
+  } by {
+    relies_alike(old self, self, name)
+  }
 
   @nodes.push(Node {})
 }
@@ -90,6 +125,14 @@ pub fn Graph.add_assumption(edit self, assumption: Str, take reliance: Reliance)
     }
   }
 
+  claim every name: Text {
+    if not (old self).is_copied((old reliance).compilation) {
+      gains(old self, self, name, (old reliance).compilation, name == assumption)
+    }
+  } by {
+    host_assumes(old self, self, name, (old reliance).compilation, name == assumption)
+  }
+
   @assumers.get_or_insert(assumption, []).push(reliance)
 }
 
@@ -102,6 +145,14 @@ pub fn Graph.add_copy(edit self, original: Size, copier: Size) {
     }
   }
 
+  claim every name: Text {
+    if not (old self).is_copied(copier) and copier != original {
+      gains(old self, self, name, copier, (old self).relies(original, name))
+    }
+  } by {
+    host_copies(old self, self, name, copier, original)
+  }
+
   @nodes[original].copiers.push(copier)
 }
 
@@ -112,6 +163,14 @@ pub fn Graph.invalidate(edit self, assumption: Str) -> List<Reliance> {
     every name: Text {
       @assumes(index, name) == ((old self).assumes(index, name) and name != assumption)
     }
+  }
+
+  claim every name: Text {
+    every index: Int {
+      @relies(index, name) == ((old self).relies(index, name) and name != assumption)
+    }
+  } by {
+    if name == assumption { nobody_relies(self, name) } else { relies_alike(old self, self, name) }
   }
 
   claim every each in result { each.compilation < @size() }

@@ -50,6 +50,10 @@ pub type Replay {
     code.compilation < @compilations.size
       and (code.inlined is not none or @compilations[code.compilation].id == id)
   }
+  // Only installed code has copies, so what unfinished code comes to rely on reaches nothing else.
+  claim every index, each in @compilations {
+    if each.installed is none { not @graph.is_copied(index) }
+  }
   // Code that relied on a broken assumption is never live.
   claim every index in 0..@compilations.size {
     if @graph.is_stale(index) { @compilations[index].fate is not :live }
@@ -59,6 +63,9 @@ pub fn Replay.new() -> Replay {
   claim result.compilations.is_empty() and result.codes.is_empty()
   claim result.start is none and result.now == 0 and not result.has_ended
   claim result.invalidations == 0 and result.harmless_invalidations == 0
+  claim every index: Int {
+    every name: Text { not result.graph.relies(index, name) }
+  }
 
   Replay {}
 }
@@ -73,6 +80,9 @@ pub fn Replay.apply(edit self, entry: Entry, line: Int) {
   claim if succeeds {
     has_right_compilations(old self, @compilations, entry.event, Mark { at: entry.at, line })
   }
+
+  claim if succeeds { has_right_reliance(old self, @graph, entry.event) } by { cases entry.event }
+  claim if succeeds { has_right_staleness(old @graph, @graph, entry.event) }
 
   // No line changes the fate of code that has ended, so nothing is discarded twice.
   claim @compilations.size >= old @compilations.size

@@ -108,3 +108,33 @@ spec fn has_right_counts(before: Replay, after: Replay, event: Event) -> Bool {
     and after.harmless_invalidations - before.harmless_invalidations
       == (if is_harmless { 1 } else { 0 })
 }
+
+// Whether each compilation now relies on just what the log says. This doesn't mention the graph's
+// links: a copy simply takes over all that its original relies on.
+spec fn has_right_reliance(before: Replay, after: Graph, event: Event) -> Bool {
+  every index: Int {
+    every name: Text {
+      relied = before.graph.relies(index, name)
+      after.relies(index, name) == match event {
+        :assume(id, assumption) => relied or (before.is_part_of(id, index) and name == assumption)
+        :inline_compiled(host, original) =>
+          relied or (before.is_part_of(host, index) and before.id_relies(original, name))
+        :invalidate(assumption) => relied and name != assumption
+        else => relied
+      }
+    }
+  }
+}
+
+spec fn Replay.id_relies(self, id: Str, assumption: Str) -> Bool {
+  any index, each in @compilations { each.id == id and @graph.relies(index, assumption) }
+}
+
+// Whether code went stale just if the line broke an assumption that it relied on.
+spec fn has_right_staleness(before: Graph, after: Graph, event: Event) -> Bool {
+  every index in 0..after.size() {
+    after.is_stale(index)
+      == ((index < before.size() and before.is_stale(index))
+        or (event is :invalidate(assumption) and before.relies(index, assumption)))
+  }
+}

@@ -1,4 +1,5 @@
-// Lemmas that show that a break reaches exactly the compilations that rely on it.
+// Lemmas that show that a break reaches exactly the compilations that rely on it, and how each
+// change to the graph changes who relies on what.
 part of reliance
 
 proof fn relies_at(graph: Graph, compilation: Int, assumption: Str, depth: Depth) {
@@ -57,4 +58,125 @@ proof fn all_are_reached(graph: Graph, assumption: Str, nodes: [Node]) {
   } by {
     reached_within(graph, assumption, nodes, depth.copies)
   }
+}
+
+// Whether `holds` is true of all who made the assumption, and of every copy of one that it's true
+// of.
+spec fn spreads(graph: Graph, assumption: Str, holds: fn(Int) -> Bool) -> Bool {
+  (every index: Int {
+    if graph.assumes(index, assumption) { holds(index) }
+  })
+    and every to: Int {
+      every from: Int {
+        if graph.copies(to, from) and holds(from) { holds(to) }
+      }
+    }
+}
+
+proof fn reliance_spreads(graph: Graph, assumption: Str) {
+  claim every index: Int {
+    if graph.assumes(index, assumption) { graph.relies(index, assumption) }
+  } by {
+    relies_at(graph, index, assumption, Depth { copies: 0 })
+  }
+
+  claim every to: Int {
+    every from: Int {
+      if graph.copies(to, from) and graph.relies(from, assumption) { graph.relies(to, assumption) }
+    }
+  } by {
+    reliance_is_copied(graph, from, assumption)
+  }
+}
+
+proof fn holds_within(graph: Graph, assumption: Str, holds: fn(Int) -> Bool, depth: Int) {
+  require spreads(graph, assumption, holds)
+  decreases depth
+  claim every index: Int {
+    if graph.relies_within(index, assumption, depth) { holds(index) }
+  }
+
+  if depth > 0 { holds_within(graph, assumption, holds, depth - 1) }
+}
+
+proof fn holds_of_all_who_rely(graph: Graph, assumption: Str, holds: fn(Int) -> Bool) {
+  require spreads(graph, assumption, holds)
+  claim every index: Int {
+    if graph.relies(index, assumption) { holds(index) }
+  }
+
+  prove every depth: Depth {
+    every index: Int {
+      if graph.relies_within(index, assumption, depth.copies) { holds(index) }
+    }
+  } by {
+    holds_within(graph, assumption, holds, depth.copies)
+  }
+}
+
+proof fn nobody_relies(graph: Graph, assumption: Str) {
+  require every index: Int { not graph.assumes(index, assumption) }
+  claim every index: Int { not graph.relies(index, assumption) }
+
+  holds_of_all_who_rely(graph, assumption, _ => false)
+}
+
+proof fn relies_alike(before: Graph, after: Graph, assumption: Str) {
+  require after.has_same_copies(before)
+  require every index: Int {
+    after.assumes(index, assumption) == before.assumes(index, assumption)
+  }
+
+  claim every index: Int {
+    after.relies(index, assumption) == before.relies(index, assumption)
+  }
+
+  reliance_spreads(before, assumption)
+  reliance_spreads(after, assumption)
+  holds_of_all_who_rely(before, assumption, index => after.relies(index, assumption))
+  holds_of_all_who_rely(after, assumption, index => before.relies(index, assumption))
+}
+
+proof fn host_assumes(before: Graph, after: Graph, assumption: Str, host: Int, is_made: Bool) {
+  require after.has_same_copies(before), not before.is_copied(host)
+  require every index: Int {
+    after.assumes(index, assumption)
+      == (before.assumes(index, assumption) or (index == host and is_made))
+  }
+
+  claim gains(before, after, assumption, host, is_made)
+
+  reliance_spreads(before, assumption)
+  reliance_spreads(after, assumption)
+  holds_of_all_who_rely(before, assumption, index => after.relies(index, assumption))
+  holds_of_all_who_rely(
+    after,
+    assumption,
+    index => before.relies(index, assumption) or (index == host and is_made),
+  )
+}
+
+proof fn host_copies(before: Graph, after: Graph, assumption: Str, host: Int, original: Int) {
+  require 0 <= original < before.nodes.size, host != original, not before.is_copied(host)
+  require every index: Int {
+    after.assumes(index, assumption) == before.assumes(index, assumption)
+  }
+
+  require every to: Int {
+    every from: Int {
+      after.copies(to, from) == (before.copies(to, from) or (to == host and from == original))
+    }
+  }
+
+  claim gains(before, after, assumption, host, before.relies(original, assumption))
+
+  reliance_spreads(before, assumption)
+  reliance_spreads(after, assumption)
+  holds_of_all_who_rely(before, assumption, index => after.relies(index, assumption))
+  holds_of_all_who_rely(
+    after,
+    assumption,
+    index => before.relies(index, assumption)
+      or (index == host and before.relies(original, assumption)),
+  )
 }
