@@ -24,6 +24,26 @@ Options is cli.Cli { file as "LOG", functions as "-f --function NAME" }
 type Failure = bad_line(number: Int, message: Text) | unknown_function(Text)
 
 fn read_run(file: cli.FileOrDash?) -> Run {
+  // Every event is applied before the next line is read, and has its own line's number.
+  claim before log.parse(_) {
+    after log.parse(_) returned some(_) { Replay.apply returned _ }
+  }
+
+  claim if succeeds {
+    after log.parse(_) returned some(_) { Replay.apply returned _ }
+  }
+
+  claim before Replay.apply(_, entry, line) {
+    line == log.parse.calls.size and last log.parse(_) returned some(parsed) and parsed == entry
+  }
+
+  // Reading stops at the first fault and names its line. No other line is blamed.
+  claim before log.parse(_) { log.parse never failed and Replay.apply never failed }
+  claim (fails Failure(_)) == (log.parse failed _ or Replay.apply failed _)
+  claim if fails Failure(failure) {
+    failure is :bad_line(number, _) and number == log.parse.calls.size
+  }
+
   var state = Replay.new(), line_number = 0
   io.reader_or_stdin(file?.path()).each_line(system.no_limit, line => {
     line_number += 1
@@ -60,6 +80,13 @@ fn report_error(exit_code: u8, message: Str) -> u8 {
 }
 
 fn main() -> u8 {
+  // A faulty log gives no report and exits with 1, and no other log does.
+  claim before io.with_stdout(_) { read_run returned _ }
+  claim never uses Stdout except [io.with_stdout, cli.read, cli.report]
+  claim if cli.report never called { (result == 1) == (read_run failed Failure(:bad_line(_, _))) }
+  claim if cli.report never called { (result == 0) == (io.with_stdout returned _) }
+  claim if cli.report called { read_run never called }
+
   options = cli.read<Options>("deopts") catch e { return cli.report(e) }
   text = report(read_run(options.file), options) catch e {
     return match e {
