@@ -17,16 +17,59 @@ pub fn History.time_spent(self, speed: Speed) -> Micros {
   @stretches.sum(stretch => if stretch.speed == speed { stretch.length() } else { 0 })
 }
 
+// Whether the compilation's code is installed at that time, and hasn't been discarded or retired.
+spec fn is_running(compilation: Compilation, at: Int) -> Bool {
+  compilation.installed is some(installed) and installed.at <= at and match compilation.fate {
+    :live => true
+    :retired(ended) | :discarded(ended, _, _) => at < ended.at
+  }
+}
+
+// Whether the stretches cover the time from the first compilation to the end, and are fast exactly
+// while one of the compilations is running.
+spec fn is_true_to(stretches: [Stretch], compilations: [Compilation], run_end: Int) -> Bool {
+  compilations.size > 0
+    and is_unbroken(stretches, compilations[0].started.at)
+    and end_of(stretches, compilations[0].started.at) == run_end
+    and every stretch in stretches {
+      every at in stretch.from..stretch.to {
+        (stretch.speed == :fast) == any each in compilations { is_running(each, at) }
+      }
+    }
+}
+
+// Whether each function that was compiled has one history, which is true to all its compilations.
+pub spec fn are_histories_of(all: [History], run: Run) -> Bool {
+  (every each in run.compilations {
+    any history in all { history.function == each.function }
+  })
+    and (every i in 0..all.size {
+      every j in 0..i { all[i].function != all[j].function }
+    })
+    and every history in all {
+      history.compilations == run.compilations.filter(each => each.function == history.function)
+        and is_true_to(history.stretches, history.compilations, run.end)
+    }
+}
+
 // Returns a history for each function, in the order that they were first compiled.
 pub fn histories(run: Run) -> List<History> {
+  claim are_histories_of(result, run)
+
   run.compilations.group_by(compilation => compilation.function).map((function, compilations) => {
-    spans = compilations.filter_map(compilation => installed_span(compilation, run.end))
-    History {
-      function,
-      compilations,
-      stretches: stretches_of(spans, compilations[0].started.at, run.end),
-    }
+    History { function, compilations, stretches: stretches_for(compilations, run.end) }
   })
+}
+
+fn stretches_for(compilations: [Compilation], run_end: Micros) -> List<Stretch> {
+  claim is_true_to(result, compilations, run_end)
+
+  spans = compilations.filter_map(compilation => installed_span(compilation, run_end))
+  prove every at in 0..run_end {
+    is_covered(spans, at) == any each in compilations { is_running(each, at) }
+  }
+
+  stretches_of(spans, compilations[0].started.at, run_end)
 }
 
 // Returns none for code that never ran.
