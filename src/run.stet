@@ -20,6 +20,15 @@ pub data Compilation {
   started: Mark,
   installed: Mark? = none,
   fate: Fate = :live,
+} where is_in_order(started, installed, fate)
+
+// A compilation starts before anything else happens to it.
+fn is_in_order(started: Mark, installed: Mark?, fate: Fate) -> Bool {
+  (installed else started).at >= started.at and match fate {
+    :live => true
+    :retired(ended) | :discarded(ended, _, _) =>
+      ended.at >= started.at and ended.line > started.line
+  }
 }
 
 pub data Run {

@@ -9,18 +9,13 @@ pub data Discard {
   started: Mark,
   discarded: Mark,
   waste: Micros,
-}
+} where started.line < discarded.line
 
 // All the discards that share a trigger, in the order that they were compiled.
 pub data Group { trigger: Trigger, discards: List<Discard> }
 
 fn discard_of(compilation: Compilation, run_end: Micros) -> Discard? {
-  claim (result is not none) == (compilation.fate is :discarded(_, _, _))
-  claim if result is some(discard) {
-    discard.function == compilation.function
-      and compilation.fate is :discarded(_, cause, _)
-      and discard.trigger == cause
-  }
+  claim result == discard_for(compilation)
 
   :discarded(discarded, trigger, through) = compilation.fate else return none
   Discard {
@@ -39,13 +34,52 @@ pub spec fn charge_for(compilation: Compilation) -> Int {
   (compilation.installed else discarded).at - compilation.started.at
 }
 
-pub fn groups_by_trigger(run: Run) -> List<Group> {
-  claim every group in result {
-    every discard in group.discards { discard.trigger == group.trigger }
+pub spec fn discard_for(compilation: Compilation) -> Discard? {
+  :discarded(discarded, trigger, through) = compilation.fate else return none
+  Discard {
+    function: compilation.function,
+    trigger,
+    through,
+    started: compilation.started,
+    discarded,
+    waste: charge_for(compilation),
+  }
+}
+
+// One discard for each compilation that was discarded.
+pub spec fn all_discards(run: Run) -> [Discard] {
+  claim result.sum(discard => discard.waste) == run.compilations.sum(each => charge_for(each)) by {
+    charges_add_up(run.compilations)
   }
 
-  claim every i in 0..result.size {
-    every j in 0..i { result[i].trigger != result[j].trigger }
+  run.compilations.filter_map(each => discard_for(each))
+}
+
+proof fn charges_add_up(compilations: [Compilation]) {
+  claim compilations.filter_map(each => discard_for(each)).sum(discard => discard.waste)
+    == compilations.sum(each => charge_for(each))
+
+  if compilations.size > 0 { charges_add_up(compilations[..compilations.size - 1]) }
+}
+
+// Whether each trigger has one group, which has all of its discards and no others.
+pub spec fn are_groups_of(groups: [Group], discards: [Discard]) -> Bool {
+  (every discard in discards {
+    any group in groups { group.trigger == discard.trigger }
+  })
+    and (every i in 0..groups.size {
+      every j in 0..i { groups[i].trigger != groups[j].trigger }
+    })
+    and every group in groups {
+      group.discards.size > 0
+        and group.discards == discards.filter(each => each.trigger == group.trigger)
+    }
+}
+
+pub fn groups_by_trigger(run: Run) -> List<Group> {
+  claim are_groups_of(result, all_discards(run))
+  claim every group in result {
+    every discard in group.discards { discard.trigger == group.trigger }
   }
 
   // The groups charge each discarded compilation's time once, and nothing else.
@@ -59,17 +93,9 @@ pub fn groups_by_trigger(run: Run) -> List<Group> {
 }
 
 fn discards_in(run: Run) -> List<Discard> {
-  claim result.sum(discard => discard.waste) == run.compilations.sum(each => charge_for(each))
+  claim result == all_discards(run)
 
-  var discards = List<Discard>()
-  for index, compilation in run.compilations {
-    invariant discards.sum(discard => discard.waste)
-      == run.compilations[..index].sum(each => charge_for(each))
-
-    if discard_of(compilation, run.end) is some(discard) { discards.push(discard) }
-  }
-
-  discards
+  run.compilations.filter_map(compilation => discard_of(compilation, run.end))
 }
 
 // Compilations can overlap, so their total may not fit in an Int.
