@@ -1,8 +1,10 @@
 // Finds the functions that are compiled and discarded over and over for one reason.
+part proofs/loops
+
 import ./history { History, Stretch }
 import ./log { Micros }
-import ./run { Mark, Trigger }
-import ./waste { Discard, Group }
+import ./run { Mark, Run, Trigger }
+import ./waste { Discard, Group, all_discards, are_groups_of, charge_for }
 
 // It takes two rounds to have a time between them.
 pub type RoundCount = Int where it >= 2, "must be 2 or more"
@@ -29,36 +31,60 @@ pub spec fn has_one_cause(found: Loop) -> Bool {
   }
 }
 
-pub fn find(
-  groups: [Group],
-  histories: [History],
-  min_rounds: RoundCount,
-  run_end: Micros,
-) -> List<Loop> {
-  proved require every group in groups {
-    every discard in group.discards { discard.trigger == group.trigger }
-  }
+pub spec fn with_cause(discards: [Discard], function: Text, trigger: Trigger) -> [Discard] {
+  discards.filter(each => each.trigger == trigger and each.function == function)
+}
 
+// Whether each loop has all the discards with its cause, and no two loops have the same cause.
+pub spec fn share_out(loops: [Loop], discards: [Discard]) -> Bool {
+  (every found in loops {
+    found.discards == with_cause(discards, found.function, found.trigger)
+  })
+    and every i in 0..loops.size {
+      every j in 0..i {
+        loops[i].trigger != loops[j].trigger or loops[i].function != loops[j].function
+      }
+    }
+}
+
+pub fn find(run: Run, groups: [Group], histories: [History], min_rounds: RoundCount) -> List<Loop> {
+  proved require are_groups_of(groups, all_discards(run))
+
+  claim share_out(result, all_discards(run))
   claim every found in result { has_one_cause(found) }
   claim every found in result { min_rounds <= found.rounds.size <= found.discards.size }
 
+  // The loops together never show more waste than there was.
+  claim result.sum(found => found.discards.sum(discard => discard.waste))
+      <= run.compilations.sum(each => charge_for(each)) by {
+    shares_add_up(result, all_discards(run))
+  }
+
   fast_times = Map.of(histories, history => (history.function, FastTimes.of(history.stretches)))
   var loops = List<Loop>()
-  for group in groups {
-    invariant every found in loops { has_one_cause(found) }
+  for done, group in groups {
+    invariant share_out(loops, all_discards(run))
+    invariant every found in loops {
+      any i in 0..done { groups[i].trigger == found.trigger }
+    }
 
-    for function, discards in group.discards.group_by(discard => discard.function) {
-      prove every discard in discards {
-        discard.function == function and group.discards.has(discard)
+    by_function = group.discards.group_by(discard => discard.function)
+    for function, discards in by_function {
+      invariant share_out(loops, all_discards(run))
+      invariant every found in loops {
+        (any i in 0..done { groups[i].trigger == found.trigger })
+          or (found.trigger == group.trigger and not _rest.has(found.function))
       }
 
+      proof narrows(all_discards(run), function, group.trigger)
+      prove discards == with_cause(all_discards(run), function, group.trigger)
       rounds = rounds_of(discards)
       if rounds.size < min_rounds { continue }
 
       last_discard =
         discards.map(each => each.discarded.at).max() else panic("a round has a discard")
       fast_time = fast_times[function].longest_after(last_discard)
-      outcome = outcome_of(longest_gap(rounds), run_end - last_discard, fast_time)
+      outcome = outcome_of(longest_gap(rounds), run.end - last_discard, fast_time)
       loops.push(Loop { function, trigger: group.trigger, discards, rounds, last_discard, outcome })
     }
   }

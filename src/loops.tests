@@ -4,7 +4,7 @@ import ./waste { groups_by_trigger, total_waste }
 
 fn loops_in(text: Str, min_rounds: RoundCount = 3) -> Text {
   run = replayed(text)
-  find(groups_by_trigger(run), histories(run), min_rounds, run.end)
+  find(run, groups_by_trigger(run), histories(run), min_rounds)
     .map(found => {
       (:broken(name) | :stated(name)) = found.trigger
       "{found.function} {name} {found.rounds.size}x {total_waste(found.discards)} {found.outcome.name}"

@@ -286,7 +286,7 @@ fn findings_of(run: Run, min_rounds: loops.RoundCount) -> List<Text> {
     found.push("{group.trigger} {lines} {waste.total_waste(group.discards)}")
   }
 
-  for each in loops.find(groups, histories, min_rounds, run.end) {
+  for each in loops.find(run, groups, histories, min_rounds) {
     rounds = each.rounds.map(mark => mark.at)
     found.push(
       "loop {each.function} {each.trigger} {rounds} {waste.total_waste(each.discards)} {each.outcome.name}"

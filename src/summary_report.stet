@@ -11,7 +11,7 @@ pub fn render(run: Run, histories: [History], min_rounds: RoundCount) -> Text {
   if histories.is_empty() { return "The log has no compilations.\n" }
 
   groups = waste.groups_by_trigger(run)
-  found = loops.find(groups, histories, min_rounds, run.end)
+  found = loops.find(run, groups, histories, min_rounds)
   unsettled = found.filter(each => each.outcome != :settled)
   settled = found.filter(each => each.outcome == :settled)
 

@@ -1,0 +1,57 @@
+// Lemmas about the loops' discards and rounds.
+part of loops
+
+proof fn filter_twice<T: Exact>(
+  items: [T],
+  first: fn(T) -> Bool,
+  second: fn(T) -> Bool,
+  both: fn(T) -> Bool,
+) {
+  require every item in items { both(item) == (first(item) and second(item)) }
+  claim identical(items.filter(first).filter(second), items.filter(both))
+
+  if items.size > 0 { filter_twice(items[..items.size - 1], first, second, both) }
+}
+
+proof fn narrows(discards: [Discard], function: Text, trigger: Trigger) {
+  claim discards.filter(each => each.trigger == trigger).filter(each => each.function == function)
+    == with_cause(discards, function, trigger)
+
+  filter_twice(
+    discards,
+    each => each.trigger == trigger,
+    each => each.function == function,
+    each => each.trigger == trigger and each.function == function,
+  )
+}
+
+// The last loop takes its discards, and the others share out the rest.
+proof fn shares_add_up(loops: [Loop], discards: [Discard]) {
+  require share_out(loops, discards)
+  decreases loops.size
+  claim loops.sum(found => found.discards.sum(each => each.waste))
+    <= discards.sum(each => each.waste)
+
+  if loops.last() is some(last) {
+    others = loops[..loops.size - 1]
+    rest =
+      discards.filter(each => not (each.trigger == last.trigger and each.function == last.function))
+    prove every found in others {
+      found.discards == with_cause(rest, found.function, found.trigger)
+    } by {
+      filter_twice(
+        discards,
+        each => not (each.trigger == last.trigger and each.function == last.function),
+        each => each.trigger == found.trigger and each.function == found.function,
+        each => each.trigger == found.trigger and each.function == found.function,
+      )
+    }
+
+    shares_add_up(others, rest)
+    filter_sum(
+      discards,
+      each => each.trigger == last.trigger and each.function == last.function,
+      each => each.waste,
+    )
+  }
+}
