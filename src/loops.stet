@@ -47,12 +47,57 @@ pub spec fn share_out(loops: [Loop], discards: [Discard]) -> Bool {
     }
 }
 
+// Whether that many of the discards can be lined up, so that each is of code that was started after
+// the one before it was discarded.
+pub spec fn goes_round(discards: [Discard], times: Int) -> Bool {
+  any chain: List<Discard> { chain.size >= times and is_chain(chain, discards) }
+}
+
+pub spec fn is_chain(chain: [Discard], discards: [Discard]) -> Bool {
+  (every link in chain { discards.has(link) })
+    and every i in 1..chain.size { chain[i].started.line >= chain[i - 1].discarded.line }
+}
+
+// Whether the discard's code was started after round `index - 1` began, if there's such a round.
+pub spec fn can_begin_round(discard: Discard, rounds: [Mark], index: Int) -> Bool {
+  index == 0 or (0 < index <= rounds.size and discard.started.line >= rounds[index - 1].line)
+}
+
+// Whether each round begins with the first discard that can begin it, until none can.
+pub spec fn are_rounds_of(rounds: [Mark], discards: [Discard]) -> Bool {
+  (every index, round in rounds {
+    any each in discards {
+      each.discarded == round and can_begin_round(each, rounds, index)
+    }
+  })
+    and every each in discards {
+      every index in 0..=rounds.size {
+        if can_begin_round(each, rounds, index) {
+          index < rounds.size and rounds[index].line <= each.discarded.line
+        }
+      }
+    }
+}
+
+pub spec fn has_loop(loops: [Loop], function: Text, trigger: Trigger) -> Bool {
+  any found in loops { found.function == function and found.trigger == trigger }
+}
+
 pub fn find(run: Run, groups: [Group], histories: [History], min_rounds: RoundCount) -> List<Loop> {
   proved require are_groups_of(groups, all_discards(run))
 
   claim share_out(result, all_discards(run))
   claim every found in result { has_one_cause(found) }
   claim every found in result { min_rounds <= found.rounds.size <= found.discards.size }
+
+  claim every found in result { are_rounds_of(found.rounds, found.discards) }
+
+  // No loop is missed.
+  claim every each in all_discards(run) {
+    if goes_round(with_cause(all_discards(run), each.function, each.trigger), min_rounds) {
+      has_loop(result, each.function, each.trigger)
+    }
+  }
 
   // The loops together never show more waste than there was.
   claim result.sum(found => found.discards.sum(discard => discard.waste))
@@ -68,12 +113,29 @@ pub fn find(run: Run, groups: [Group], histories: [History], min_rounds: RoundCo
       any i in 0..done { groups[i].trigger == found.trigger }
     }
 
+    invariant every found in loops { are_rounds_of(found.rounds, found.discards) }
+    invariant every each in all_discards(run) {
+      if (any i in 0..done { groups[i].trigger == each.trigger })
+          and goes_round(with_cause(all_discards(run), each.function, each.trigger), min_rounds) {
+        has_loop(loops, each.function, each.trigger)
+      }
+    }
+
     by_function = group.discards.group_by(discard => discard.function)
     for function, discards in by_function {
       invariant share_out(loops, all_discards(run))
       invariant every found in loops {
         (any i in 0..done { groups[i].trigger == found.trigger })
           or (found.trigger == group.trigger and not _rest.has(found.function))
+      }
+
+      invariant every found in loops { are_rounds_of(found.rounds, found.discards) }
+      invariant every each in all_discards(run) {
+        if ((any i in 0..done { groups[i].trigger == each.trigger })
+              or (each.trigger == group.trigger and not _rest.has(each.function)))
+            and goes_round(with_cause(all_discards(run), each.function, each.trigger), min_rounds) {
+          has_loop(loops, each.function, each.trigger)
+        }
       }
 
       proof narrows(all_discards(run), function, group.trigger)
@@ -95,10 +157,14 @@ pub fn find(run: Run, groups: [Group], histories: [History], min_rounds: RoundCo
 // A new round needs code that was started after the last round's first discard. So versions that
 // existed side by side make one round, whether they go together or one by one.
 fn rounds_of(discards: [Discard]) -> List<Mark> {
-  claim result.size <= discards.size
+  claim result.size <= discards.size and are_rounds_of(result, discards)
+  claim not goes_round(discards, result.size + 1) by { no_chain_is_longer(result, discards) }
 
+  ordered = discards.sorted_by(each => each.discarded.line)
   var rounds = List<Mark>()
-  for discard in discards.sorted_by(each => each.discarded.line) {
+  for done, discard in ordered {
+    invariant are_rounds_of(rounds, ordered[..done])
+
     if rounds.last() is some(previous) and discard.started.line < previous.line { continue }
 
     rounds.push(discard.discarded)

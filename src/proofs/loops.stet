@@ -55,3 +55,24 @@ proof fn shares_add_up(loops: [Loop], discards: [Discard]) {
     )
   }
 }
+
+// Each round begins no later than the chain's discard with the same number.
+proof fn keeps_ahead(rounds: [Mark], discards: [Discard], chain: [Discard], index: Int) {
+  require are_rounds_of(rounds, discards), is_chain(chain, discards), 0 <= index < chain.size
+  decreases index
+  claim index < rounds.size and rounds[index].line <= chain[index].discarded.line
+
+  if index > 0 { keeps_ahead(rounds, discards, chain, index - 1) }
+  prove can_begin_round(chain[index], rounds, index)
+}
+
+proof fn no_chain_is_longer(rounds: [Mark], discards: [Discard]) {
+  require are_rounds_of(rounds, discards)
+  claim not goes_round(discards, rounds.size + 1)
+
+  prove every chain: List<Discard> {
+    if is_chain(chain, discards) { chain.size <= rounds.size }
+  } by {
+    if chain.size > 0 { keeps_ahead(rounds, discards, chain, chain.size - 1) }
+  }
+}
