@@ -29,6 +29,7 @@ spec fn is_running(compilation: Compilation, at: Int) -> Bool {
 // while one of the compilations is running.
 spec fn is_true_to(stretches: [Stretch], compilations: [Compilation], run_end: Int) -> Bool {
   compilations.size > 0
+    and are_in_order(stretches)
     and is_unbroken(stretches, compilations[0].started.at)
     and end_of(stretches, compilations[0].started.at) == run_end
     and every stretch in stretches {
@@ -62,7 +63,9 @@ pub fn histories(run: Run) -> List<History> {
 }
 
 fn stretches_for(compilations: [Compilation], run_end: Micros) -> List<Stretch> {
-  claim is_true_to(result, compilations, run_end)
+  claim is_true_to(result, compilations, run_end) by {
+    unbroken_is_in_order(result, compilations[0].started.at)
+  }
 
   spans = compilations.filter_map(compilation => installed_span(compilation, run_end))
   prove every at in 0..run_end {
@@ -90,6 +93,19 @@ spec fn is_unbroken(stretches: [Stretch], start: Int) -> Bool {
     and every i in 1..stretches.size {
       stretches[i].from == stretches[i - 1].to and stretches[i].speed != stretches[i - 1].speed
     }
+}
+
+pub spec fn are_in_order(stretches: [Stretch]) -> Bool {
+  every i in 0..stretches.size {
+    stretches[i].from < stretches[i].to and every j in 0..i { stretches[j].to <= stretches[i].from }
+  }
+}
+
+proof fn unbroken_is_in_order(stretches: [Stretch], start: Int) {
+  require is_unbroken(stretches, start)
+  claim are_in_order(stretches)
+
+  if stretches.size > 0 { unbroken_is_in_order(stretches[..stretches.size - 1], start) }
 }
 
 spec fn is_covered(spans: [Span], at: Int) -> Bool {

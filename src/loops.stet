@@ -1,7 +1,7 @@
 // Finds the functions that are compiled and discarded over and over for one reason.
 part proofs/loops
 
-import ./history { History, Stretch }
+import ./history { History, Stretch, are_histories_of, are_in_order }
 import ./log { Micros }
 import ./run { Mark, Run, Trigger }
 import ./waste { Discard, Group, all_discards, are_groups_of, charge_for }
@@ -83,14 +83,61 @@ pub spec fn has_loop(loops: [Loop], function: Text, trigger: Trigger) -> Bool {
   any found in loops { found.function == function and found.trigger == trigger }
 }
 
+// Whether it's more than twice the longest time between two rounds.
+pub spec fn is_long(time: Int, rounds: [Mark]) -> Bool {
+  time > 0 and every i in 1..rounds.size { time > 2 * (rounds[i].at - rounds[i - 1].at) }
+}
+
+pub spec fn is_last_discard(at: Int, discards: [Discard]) -> Bool {
+  (any each in discards { each.discarded.at == at })
+    and every each in discards { each.discarded.at <= at }
+}
+
+pub spec fn outcome_for(
+  rounds: [Mark],
+  last_discard: Int,
+  fast: [Stretch],
+  run_end: Int,
+) -> Outcome {
+  if any each in fast { is_long(each.to - max(each.from, last_discard), rounds) } {
+    :settled
+  } else if is_long(run_end - last_discard, rounds) {
+    :left_slow
+  } else {
+    :ongoing
+  }
+}
+
+pub spec fn fast_stretches(stretches: [Stretch]) -> [Stretch] {
+  stretches.filter(each => each.speed == :fast)
+}
+
+// Whether the loop's rounds and outcome are those that its discards and its function's history
+// give.
+pub spec fn is_well_judged(found: Loop, histories: [History], run_end: Int) -> Bool {
+  opaque
+
+  are_rounds_of(found.rounds, found.discards)
+    and is_last_discard(found.last_discard, found.discards)
+    and any history in histories {
+      history.function == found.function
+        and found.outcome == outcome_for(
+          found.rounds,
+          found.last_discard,
+          fast_stretches(history.stretches),
+          run_end,
+        )
+    }
+}
+
 pub fn find(run: Run, groups: [Group], histories: [History], min_rounds: RoundCount) -> List<Loop> {
-  proved require are_groups_of(groups, all_discards(run))
+  proved require are_groups_of(groups, all_discards(run)), are_histories_of(histories, run)
 
   claim share_out(result, all_discards(run))
   claim every found in result { has_one_cause(found) }
   claim every found in result { min_rounds <= found.rounds.size <= found.discards.size }
 
-  claim every found in result { are_rounds_of(found.rounds, found.discards) }
+  claim every found in result { is_well_judged(found, histories, run.end) }
 
   // No loop is missed.
   claim every each in all_discards(run) {
@@ -105,7 +152,7 @@ pub fn find(run: Run, groups: [Group], histories: [History], min_rounds: RoundCo
     shares_add_up(result, all_discards(run))
   }
 
-  fast_times = Map.of(histories, history => (history.function, FastTimes.of(history.stretches)))
+  fast_times = fast_times_by_function(histories)
   var loops = List<Loop>()
   for done, group in groups {
     invariant share_out(loops, all_discards(run))
@@ -113,7 +160,7 @@ pub fn find(run: Run, groups: [Group], histories: [History], min_rounds: RoundCo
       any i in 0..done { groups[i].trigger == found.trigger }
     }
 
-    invariant every found in loops { are_rounds_of(found.rounds, found.discards) }
+    invariant every found in loops { is_well_judged(found, histories, run.end) }
     invariant every each in all_discards(run) {
       if (any i in 0..done { groups[i].trigger == each.trigger })
           and goes_round(with_cause(all_discards(run), each.function, each.trigger), min_rounds) {
@@ -129,7 +176,7 @@ pub fn find(run: Run, groups: [Group], histories: [History], min_rounds: RoundCo
           or (found.trigger == group.trigger and not _rest.has(found.function))
       }
 
-      invariant every found in loops { are_rounds_of(found.rounds, found.discards) }
+      invariant every found in loops { is_well_judged(found, histories, run.end) }
       invariant every each in all_discards(run) {
         if ((any i in 0..done { groups[i].trigger == each.trigger })
               or (each.trigger == group.trigger and not _rest.has(each.function)))
@@ -143,11 +190,23 @@ pub fn find(run: Run, groups: [Group], histories: [History], min_rounds: RoundCo
       rounds = rounds_of(discards)
       if rounds.size < min_rounds { continue }
 
-      last_discard =
-        discards.map(each => each.discarded.at).max() else panic("a round has a discard")
-      fast_time = fast_times[function].longest_after(last_discard)
-      outcome = outcome_of(longest_gap(rounds), run.end - last_discard, fast_time)
-      loops.push(Loop { function, trigger: group.trigger, discards, rounds, last_discard, outcome })
+      (last_discard, outcome) = ending_of(discards, rounds, fast_times[function], run.end)
+      found_loop = Loop {
+        function,
+        trigger: group.trigger,
+        discards,
+        rounds,
+        last_discard,
+        outcome,
+      }
+
+      prove any history in histories {
+        history.function == function
+          and fast_times[function].stretches == fast_stretches(history.stretches)
+      }
+
+      prove is_well_judged(found_loop, histories, run.end)
+      loops.push(found_loop)
     }
   }
 
@@ -173,7 +232,25 @@ fn rounds_of(discards: [Discard]) -> List<Mark> {
   rounds
 }
 
+// Returns the time of the loop's last discard, and what came of it.
+fn ending_of(
+  discards: [Discard],
+  rounds: [Mark],
+  fast_times: FastTimes,
+  run_end: Micros,
+) -> (Micros, Outcome) {
+  claim is_last_discard(result.0, discards)
+  claim result.1 == outcome_for(rounds, result.0, fast_times.stretches, run_end)
+
+  last_discard = discards.map(each => each.discarded.at).max() else panic("a round has a discard")
+  fast_time = fast_times.longest_after(last_discard)
+  (last_discard, outcome_of(longest_gap(rounds), run_end - last_discard, fast_time))
+}
+
 fn longest_gap(rounds: [Mark]) -> Micros {
+  claim every i in 1..rounds.size { rounds[i].at - rounds[i - 1].at <= result }
+  claim result == 0 or any i in 1..rounds.size { rounds[i].at - rounds[i - 1].at == result }
+
   var longest = 0
   for index in 1..rounds.size {
     longest = max(longest, rounds[index].at - rounds[index - 1].at)
@@ -195,15 +272,39 @@ fn outcome_of(longest_gap: Micros, quiet_time: Micros, fast_time: Micros) -> Out
 }
 
 // One function's fast stretches. It may have many loops, so they can't each go through them all.
-data FastTimes {
+type FastTimes {
   stretches: List<Stretch>,
   longest_from: List<Micros>,  // the longest in `stretches[index..]`, ending with a 0
 }
+  claim are_in_order(@stretches) and @longest_from.size == @stretches.size + 1
+  claim every index in 0..=@stretches.size { is_longest(@longest_from[index], @stretches, index) }
+
+spec fn is_longest(time: Int, stretches: [Stretch], first: Int) -> Bool {
+  (every i in first..stretches.size { stretches[i].to - stretches[i].from <= time })
+    and (time == 0
+      or any i in first..stretches.size { stretches[i].to - stretches[i].from == time })
+}
+
+fn fast_times_by_function(histories: [History]) -> Map<Text, FastTimes> {
+  proved require every history in histories { are_in_order(history.stretches) }
+  claim every function, times in result {
+    any history in histories {
+      history.function == function and times.stretches == fast_stretches(history.stretches)
+    }
+  }
+
+  Map.of(histories, history => (history.function, FastTimes.of(history.stretches)))
+}
 
 fn FastTimes.of(all: [Stretch]) -> FastTimes {
+  proved require are_in_order(all)
+  claim result.stretches == fast_stretches(all)
+
   stretches = all.filter(stretch => stretch.speed == :fast)
   var longest_from: List<Micros> = List.filled(stretches.size + 1, 0)
   for index, stretch in reverse stretches {
+    invariant every i in index..=stretches.size { is_longest(longest_from[i], stretches, i) }
+
     longest_from[index] = max(stretch.length(), longest_from[index + 1])
   }
 
@@ -212,6 +313,9 @@ fn FastTimes.of(all: [Stretch]) -> FastTimes {
 
 // Of a stretch that began before `at`, only the rest counts.
 fn FastTimes.longest_after(self, at: Micros) -> Micros {
+  claim every each in @stretches { each.to - max(each.from, at) <= result }
+  claim result == 0 or any each in @stretches { each.to - max(each.from, at) == result }
+
   index = @stretches.partition_point(stretch => stretch.to <= at)
   first = @stretches.get(index) else return 0
   max(first.to - max(first.from, at), @longest_from[index + 1])

@@ -1,5 +1,5 @@
 // The report on a whole run, as text.
-import ./history { History, Speed }
+import ./history { History, Speed, are_histories_of }
 import ./loops { Loop, RoundCount }
 import ./run { Run }
 import ./waste { Group, total_waste }
@@ -8,6 +8,8 @@ import ./wording { count, describe, millis, safe, table_of }
 const timeline_width = 32
 
 pub fn render(run: Run, histories: [History], min_rounds: RoundCount) -> Text {
+  proved require are_histories_of(histories, run)
+
   if histories.is_empty() { return "The log has no compilations.\n" }
 
   groups = waste.groups_by_trigger(run)
