@@ -1,5 +1,5 @@
 // Finds the functions that are compiled and discarded over and over for one reason.
-part proofs/loops
+part loop_rules, proofs/loops
 
 import ./history { History, Stretch, are_histories_of, are_in_order }
 import ./log { Micros }
@@ -24,127 +24,16 @@ pub data Loop {
   outcome: Outcome,
 }
 
-// Discards for different reasons, or of different functions, never count as one loop.
-pub spec fn has_one_cause(found: Loop) -> Bool {
-  every discard in found.discards {
-    discard.trigger == found.trigger and discard.function == found.function
-  }
-}
-
-pub spec fn with_cause(discards: [Discard], function: Text, trigger: Trigger) -> [Discard] {
-  discards.filter(each => each.trigger == trigger and each.function == function)
-}
-
-// Whether each loop has all the discards with its cause, and no two loops have the same cause.
-pub spec fn share_out(loops: [Loop], discards: [Discard]) -> Bool {
-  (every found in loops {
-    found.discards == with_cause(discards, found.function, found.trigger)
-  })
-    and every i in 0..loops.size {
-      every j in 0..i {
-        loops[i].trigger != loops[j].trigger or loops[i].function != loops[j].function
-      }
-    }
-}
-
-// Whether that many of the discards can be lined up, so that each is of code that was started after
-// the one before it was discarded.
-pub spec fn goes_round(discards: [Discard], times: Int) -> Bool {
-  any chain: List<Discard> { chain.size >= times and is_chain(chain, discards) }
-}
-
-pub spec fn is_chain(chain: [Discard], discards: [Discard]) -> Bool {
-  (every link in chain { discards.has(link) })
-    and every i in 1..chain.size { chain[i].started.line >= chain[i - 1].discarded.line }
-}
-
-// Whether the discard's code was started after round `index - 1` began, if there's such a round.
-pub spec fn can_begin_round(discard: Discard, rounds: [Mark], index: Int) -> Bool {
-  index == 0 or (0 < index <= rounds.size and discard.started.line >= rounds[index - 1].line)
-}
-
-// Whether each round begins with the first discard that can begin it, until none can.
-pub spec fn are_rounds_of(rounds: [Mark], discards: [Discard]) -> Bool {
-  (every index, round in rounds {
-    any each in discards {
-      each.discarded == round and can_begin_round(each, rounds, index)
-    }
-  })
-    and every each in discards {
-      every index in 0..=rounds.size {
-        if can_begin_round(each, rounds, index) {
-          index < rounds.size and rounds[index].line <= each.discarded.line
-        }
-      }
-    }
-}
-
-pub spec fn has_loop(loops: [Loop], function: Text, trigger: Trigger) -> Bool {
-  any found in loops { found.function == function and found.trigger == trigger }
-}
-
-// Whether it's more than twice the longest time between two rounds.
-pub spec fn is_long(time: Int, rounds: [Mark]) -> Bool {
-  time > 0 and every i in 1..rounds.size { time > 2 * (rounds[i].at - rounds[i - 1].at) }
-}
-
-pub spec fn is_last_discard(at: Int, discards: [Discard]) -> Bool {
-  (any each in discards { each.discarded.at == at })
-    and every each in discards { each.discarded.at <= at }
-}
-
-pub spec fn outcome_for(
-  rounds: [Mark],
-  last_discard: Int,
-  fast: [Stretch],
-  run_end: Int,
-) -> Outcome {
-  if any each in fast { is_long(each.to - max(each.from, last_discard), rounds) } {
-    :settled
-  } else if is_long(run_end - last_discard, rounds) {
-    :left_slow
-  } else {
-    :ongoing
-  }
-}
-
-pub spec fn fast_stretches(stretches: [Stretch]) -> [Stretch] {
-  stretches.filter(each => each.speed == :fast)
-}
-
-// Whether the loop's rounds and outcome are those that its discards and its function's history
-// give.
-pub spec fn is_well_judged(found: Loop, histories: [History], run_end: Int) -> Bool {
-  opaque
-
-  are_rounds_of(found.rounds, found.discards)
-    and is_last_discard(found.last_discard, found.discards)
-    and any history in histories {
-      history.function == found.function
-        and found.outcome == outcome_for(
-          found.rounds,
-          found.last_discard,
-          fast_stretches(history.stretches),
-          run_end,
-        )
-    }
-}
-
 pub fn find(run: Run, groups: [Group], histories: [History], min_rounds: RoundCount) -> List<Loop> {
   proved require are_groups_of(groups, all_discards(run)), are_histories_of(histories, run)
 
   claim share_out(result, all_discards(run))
-  claim every found in result { has_one_cause(found) }
-  claim every found in result { min_rounds <= found.rounds.size <= found.discards.size }
-
-  claim every found in result { is_well_judged(found, histories, run.end) }
-
-  // No loop is missed.
-  claim every each in all_discards(run) {
-    if goes_round(with_cause(all_discards(run), each.function, each.trigger), min_rounds) {
-      has_loop(result, each.function, each.trigger)
-    }
+  claim every found in result {
+    has_one_cause(found) and is_well_judged(found, histories, run.end)
   }
+
+  claim every found in result { min_rounds <= found.rounds.size <= found.discards.size }
+  claim every each in all_discards(run) { is_reported(each, result, all_discards(run), min_rounds) }
 
   // The loops together never show more waste than there was.
   claim result.sum(found => found.discards.sum(discard => discard.waste))
@@ -152,61 +41,40 @@ pub fn find(run: Run, groups: [Group], histories: [History], min_rounds: RoundCo
     shares_add_up(result, all_discards(run))
   }
 
+  spec all = all_discards(run)
   fast_times = fast_times_by_function(histories)
   var loops = List<Loop>()
   for done, group in groups {
-    invariant share_out(loops, all_discards(run))
-    invariant every found in loops {
-      any i in 0..done { groups[i].trigger == found.trigger }
-    }
-
+    invariant are_found(loops, all, min_rounds, (trigger, _) => has_trigger(groups, done, trigger))
     invariant every found in loops { is_well_judged(found, histories, run.end) }
-    invariant every each in all_discards(run) {
-      if (any i in 0..done { groups[i].trigger == each.trigger })
-          and goes_round(with_cause(all_discards(run), each.function, each.trigger), min_rounds) {
-        has_loop(loops, each.function, each.trigger)
-      }
-    }
 
     by_function = group.discards.group_by(discard => discard.function)
     for function, discards in by_function {
-      invariant share_out(loops, all_discards(run))
-      invariant every found in loops {
-        (any i in 0..done { groups[i].trigger == found.trigger })
-          or (found.trigger == group.trigger and not _rest.has(found.function))
-      }
-
+      invariant are_found(
+        loops,
+        all,
+        min_rounds,
+        (trigger, name) => has_trigger(groups, done, trigger)
+          or (trigger == group.trigger and not _rest.has(name)),
+      )
       invariant every found in loops { is_well_judged(found, histories, run.end) }
-      invariant every each in all_discards(run) {
-        if ((any i in 0..done { groups[i].trigger == each.trigger })
-              or (each.trigger == group.trigger and not _rest.has(each.function)))
-            and goes_round(with_cause(all_discards(run), each.function, each.trigger), min_rounds) {
-          has_loop(loops, each.function, each.trigger)
-        }
+
+      prove discards == with_cause(all, function, group.trigger) by {
+        narrows(all, function, group.trigger)
       }
 
-      proof narrows(all_discards(run), function, group.trigger)
-      prove discards == with_cause(all_discards(run), function, group.trigger)
       rounds = rounds_of(discards)
       if rounds.size < min_rounds { continue }
 
       (last_discard, outcome) = ending_of(discards, rounds, fast_times[function], run.end)
-      found_loop = Loop {
-        function,
-        trigger: group.trigger,
-        discards,
-        rounds,
-        last_discard,
-        outcome,
-      }
-
+      added = Loop { function, trigger: group.trigger, discards, rounds, last_discard, outcome }
       prove any history in histories {
         history.function == function
           and fast_times[function].stretches == fast_stretches(history.stretches)
       }
 
-      prove is_well_judged(found_loop, histories, run.end)
-      loops.push(found_loop)
+      prove is_well_judged(added, histories, run.end)
+      loops.push(added)
     }
   }
 

@@ -1,6 +1,25 @@
 // Lemmas about the loops' discards and rounds.
 part of loops
 
+// Whether these are the loops of just the triggers and functions that have been looked at.
+spec fn are_found(
+  loops: [Loop],
+  discards: [Discard],
+  min_rounds: Int,
+  is_done: fn(Trigger, Text) -> Bool,
+) -> Bool {
+  share_out(loops, discards)
+    and (every found in loops { is_done(found.trigger, found.function) })
+    and every each in discards {
+      if is_done(each.trigger, each.function) { is_reported(each, loops, discards, min_rounds) }
+    }
+}
+
+// Whether one of the first `count` groups has the trigger.
+spec fn has_trigger(groups: [Group], count: Int, trigger: Trigger) -> Bool {
+  any index, group in groups { index < count and group.trigger == trigger }
+}
+
 proof fn filter_twice<T: Exact>(
   items: [T],
   first: fn(T) -> Bool,
