@@ -130,6 +130,8 @@ fn stretches_of(spans: [Span], start: Micros, end: Micros) -> List<Stretch> {
   for done, span in ordered {
     invariant is_unbroken(stretches, start) and start <= end_of(stretches, start) <= end
     invariant is_fast_where_covered(stretches, spans)
+
+    // The stretches reach past every span that's done.
     invariant every i in 0..done { ordered[i].to <= end_of(stretches, start) }
 
     // Earlier spans have ended and later ones haven't begun, so the gap is slow.

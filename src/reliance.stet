@@ -86,8 +86,6 @@ pub spec fn gains(
 pub fn Graph.new() -> Graph {
   claim every name: Text {
     every index: Int { not result.relies(index, name) }
-  } by {
-    nobody_relies(result, name)
   }
 
   Graph {}
@@ -107,8 +105,6 @@ pub fn Graph.add_compilation(edit self) {
   claim @has_same_assumptions(old self) and @has_same_copies(old self)
   claim every name: Text {
     every index: Int { @relies(index, name) == (old self).relies(index, name) }
-  } by {
-    relies_alike(old self, self, name)
   }
 
   @nodes.push(Node {})

@@ -81,6 +81,7 @@ pub fn Replay.apply(edit self, entry: Entry, line: Int) {
     has_right_compilations(old self, @compilations, entry.event, Mark { at: entry.at, line })
   }
 
+  // Taking the events one at a time keeps this proof quick.
   claim if succeeds { has_right_reliance(old self, @graph, entry.event) } by { cases entry.event }
   claim if succeeds { has_right_staleness(old @graph, @graph, entry.event) }
 

@@ -35,13 +35,6 @@ proof fn filter_twice<T: Exact>(
 proof fn narrows(discards: [Discard], function: Text, trigger: Trigger) {
   claim discards.filter(each => each.trigger == trigger).filter(each => each.function == function)
     == with_cause(discards, function, trigger)
-
-  filter_twice(
-    discards,
-    each => each.trigger == trigger,
-    each => each.function == function,
-    each => each.trigger == trigger and each.function == function,
-  )
 }
 
 // The last loop takes its discards, and the others share out the rest.
@@ -67,11 +60,6 @@ proof fn shares_add_up(loops: [Loop], discards: [Discard]) {
     }
 
     shares_add_up(others, rest)
-    filter_sum(
-      discards,
-      each => each.trigger == last.trigger and each.function == last.function,
-      each => each.waste,
-    )
   }
 }
 
@@ -82,7 +70,6 @@ proof fn keeps_ahead(rounds: [Mark], discards: [Discard], chain: [Discard], inde
   claim index < rounds.size and rounds[index].line <= chain[index].discarded.line
 
   if index > 0 { keeps_ahead(rounds, discards, chain, index - 1) }
-  prove can_begin_round(chain[index], rounds, index)
 }
 
 proof fn no_chain_is_longer(rounds: [Mark], discards: [Discard]) {

@@ -76,8 +76,6 @@ spec fn spreads(graph: Graph, assumption: Str, holds: fn(Int) -> Bool) -> Bool {
 proof fn reliance_spreads(graph: Graph, assumption: Str) {
   claim every index: Int {
     if graph.assumes(index, assumption) { graph.relies(index, assumption) }
-  } by {
-    relies_at(graph, index, assumption, Depth { copies: 0 })
   }
 
   claim every to: Int {
