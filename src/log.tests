@@ -1,3 +1,5 @@
+import random
+
 fn event_of(line: Str) -> Event? { parse(line)?.event }
 
 test "each kind of line is read" {
@@ -45,3 +47,30 @@ test "a line with missing or extra fields is refused" {
 
 expect parse(each("0", "0 Compile 1 f")) fails SyntaxError.unknown_event
 expect parse(concat(["0 compile 1 ", [u8(0xff)]])) fails SyntaxError.not_utf8
+
+// Words that could be mistaken for something else, or for each other.
+const odd_words: List<Text> = ["a", "A", "7", "007", "#", "end", "é", "\"a\"", "a\u{a0}b"]
+const blanks: List<Text> = [" ", "  ", "\t", " \t "]
+
+test "a line reads back as it was written, whatever its words and blanks" (at: Micros, seed: u64) {
+  var rng = random.new(seed)
+  words = List.filled_by(4, _ => copy odd_words[rng.below(odd_words.size)])
+  gaps = List.filled_by(3, _ => copy blanks[rng.below(blanks.size)])
+  (id, other) = (words[0], words[1])
+  name = if rng.below(2) == 0 { copy words[2] } else { "{words[2]}{gaps[0]}{words[3]}" }
+  cases: List<(List<Str>, Event)> = [
+    (["compile", id, name], :compile(id, name)),
+    (["assume", id, name], :assume(id, name)),
+    (["inline", id, other, name], :inline_source(id, other, name)),
+    (["inline", id, other], :inline_compiled(id, other)),
+    (["install", id], :install(id)),
+    (["invalidate", name], :invalidate(name)),
+    (["discard", id, name], :discard(id, name)),
+    (["retire", id], :retire(id)),
+    (["end"], :end),
+  ]
+
+  for (fields, event) in cases {
+    expect parse("{gaps[1]}{at}{gaps[2]}{fields.join(gaps[2])}{gaps[1]}") == Entry { at, event }
+  }
+}
