@@ -16,7 +16,8 @@
 3. Discards for different reasons never count as one loop.
 4. Each compilation's time is charged as waste at most once.
 5. A function is shown as fast exactly while it has installed code, and its history has no gaps.
-6. A log that contradicts itself is refused, with the line at fault, and gives no report.
+6. A log that contradicts itself is refused, with the line at fault, and gives no report. A log
+   that's well formed and doesn't contradict itself is accepted.
 
 ## Other rules
 - Events with equal times happen in the order of their lines.

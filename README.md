@@ -80,20 +80,45 @@ Blank lines and lines that begin with `#` are skipped.
   on for longer than that.
 
 ## What's proved, and what's tested
-Proved, for every call that returns:
-- A break discards every live compilation that relies on the assumption, through any depth of
-  copies, and changes no other. Reading the lines, and recording each `assume` and `inline` against
-  the right compilation, is only tested.
-- Once a compilation is discarded or retired, no later line changes its fate.
-- No two groups share a trigger, and their waste adds up to exactly the compiling time of the
-  discarded compilations. A loop's share of that is only tested.
-- All of a loop's discards have the same trigger and the same function. That every loop is found,
-  its number of rounds and whether it settled are only tested.
-- Given the spans in which a function had code installed, its stretches have no gaps or overlaps,
-  and are fast exactly within those spans. Working out the spans is only tested.
+The proofs start at the events that were read from the log's lines, and stop at the histories, groups
+and loops that the reports are written from. They cover every call that returns. src/replay_rules.stet
+and src/loop_rules.stet have the main definitions.
 
-Also only tested: refusing faulty logs, and the text of the reports. The analysis is compared with
-a plain model on random logs. Arithmetic and indexes are checked at run time where they aren't proved.
+**Proved**
+- *What code relies on.* An `assume` line adds its assumption to the compilation that its id belongs
+  to. Copying compiled code adds all that the original relies on, through any depth of copies. A
+  break takes that one assumption from everyone. Nothing else changes what any compilation relies on.
+- *Fates.* A break discards every live compilation that relies on the assumption, and changes no
+  other. An `install`, `discard` or `retire` changes only the compilation that it names. Each takes
+  effect at its own line's time, and once code is discarded or retired, no line changes its fate.
+  The breaks are counted right, and so are those that discarded nothing.
+- *Faulty logs.* An event is refused if it contradicts the earlier ones, and for no other reason.
+  Every event is applied, up to the first line that's malformed or refused. That line's number is
+  the one that's blamed, no report is printed, and the exit code is 1.
+- *Histories.* Each compiled function has one history, with all its compilations. Its stretches run
+  from its first `compile` to the end of the log with no gaps or overlaps, and are fast exactly while
+  it has live, installed code.
+- *Waste.* Each trigger has one group, with all its discards and no others. The groups' waste adds up
+  to exactly the compiling time of the discarded compilations.
+- *Loops.* A loop has all the discards of one function for one trigger, and no others. No two loops
+  share a discard, so their waste never adds up to more than the total. A function and a trigger
+  make a loop exactly when they have enough rounds. The rounds, and whether the loop has settled,
+  stopped or is still going, are as described above.
+
+**Only tested**
+- Splitting the input into lines, and reading a line: which lines are malformed, and which event a
+  good one gives.
+- The function that's named in "made in its copy of", and the wording of a refusal.
+- That a sound log gets a report, and that nothing panics on the way.
+- All of the reports' text: the totals and columns that are added up for it, which section a loop is
+  listed in, the order of the rows and the timeline.
+
+For those, the whole command is run on random logs, and every byte of the summary, the histories or
+the refusal is compared with a plain model's. There are also fixed examples, generated lines,
+damaged logs, and large logs through the built program.
+
+**Checked at run time:** that a compilation starts before it's installed or ends, and arithmetic and
+indexes wherever they aren't proved.
 
 The whole run is kept in memory. Logs of three million compilations (250 to 370 MB) took 6 to 14
 seconds and up to 3.5 GB.

@@ -1,4 +1,4 @@
-// What a loop is, written from README.md and not from the code. `find` claims all of it.
+// What a loop is, as README.md describes it. `find` claims all of it.
 part of loops
 
 // Discards for different reasons, or of different functions, never count as one loop.

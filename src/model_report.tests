@@ -1,6 +1,5 @@
-// The text that the program should print for one of the model's logs, written from README.md. It
-// shares no code with the program's reports. The model counts time in ticks, and a tick is `tick`
-// microseconds in the log.
+// The text that the program should print for one of the model's logs. It shares no code with the
+// program's reports. The model counts time in ticks, and a tick is `tick` microseconds in the log.
 import ./model { Model, Version, round_times, waste_of }
 import ./run { Trigger }
 

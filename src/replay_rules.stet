@@ -1,4 +1,4 @@
-// What each line of a log has to do, written from README.md and NOTES.md and not from the code.
+// What each line of a log has to do, as README.md and NOTES.md describe it.
 // `Replay.apply` claims all of it.
 part of replay
 
