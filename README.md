@@ -80,14 +80,15 @@ Blank lines and lines that begin with `#` are skipped.
   on for longer than that.
 
 ## What's proved, and what's tested
-The proofs start at the events that were read from the log's lines, and stop at the histories, groups
-and loops that the reports are written from. They cover every call that returns. src/replay_rules.stet
-and src/loop_rules.stet have the main definitions.
+The proofs start at the events that were read from the log's lines, and stop at the histories,
+groups and loops that the reports are written from. They cover every call that returns.
+src/replay_rules.stet and src/loop_rules.stet have the main definitions.
 
 **Proved**
 - *What code relies on.* An `assume` line adds its assumption to the compilation that its id belongs
   to. Copying compiled code adds all that the original relies on, through any depth of copies. A
-  break takes that one assumption from everyone. Nothing else changes what any compilation relies on.
+  break takes that one assumption from everyone. Nothing else changes what any compilation relies
+  on.
 - *Fates.* A break discards every live compilation that relies on the assumption, and changes no
   other. An `install`, `discard` or `retire` changes only the compilation that it names. Each takes
   effect at its own line's time, and once code is discarded or retired, no line changes its fate.
@@ -96,10 +97,10 @@ and src/loop_rules.stet have the main definitions.
   Every event is applied, up to the first line that's malformed or refused. That line's number is
   the one that's blamed, no report is printed, and the exit code is 1.
 - *Histories.* Each compiled function has one history, with all its compilations. Its stretches run
-  from its first `compile` to the end of the log with no gaps or overlaps, and are fast exactly while
-  it has live, installed code.
-- *Waste.* Each trigger has one group, with all its discards and no others. The groups' waste adds up
-  to exactly the compiling time of the discarded compilations.
+  from its first `compile` to the end of the log with no gaps or overlaps, and are fast exactly
+  while it has live, installed code.
+- *Waste.* Each trigger has one group, with all its discards and no others. The groups' waste adds
+  up to exactly the compiling time of the discarded compilations.
 - *Loops.* A loop has all the discards of one function for one trigger, and no others. No two loops
   share a discard, so their waste never adds up to more than the total. A function and a trigger
   make a loop exactly when they have enough rounds. The rounds, and whether the loop has settled,
