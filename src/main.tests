@@ -1,6 +1,8 @@
 // These tests run the real main on a simulated machine.
 import random
+import tasks
 import server/scenarios { CommandResult, run_command }
+import ./helpers { replayed }
 import ./model { Model }
 import ./model_report { Report }
 
@@ -171,4 +173,19 @@ test "a log with faults is refused at the first, whichever report was asked for"
         == CommandResult { exit_code: 1, stderr }
     }
   })
+}
+
+// Fails if the summary takes more than 20 MB to make.
+fn summary_in_little_memory(input: Str) -> Text {
+  tasks.isolated(limits: tasks.Limits { memory: 20 << 20 }, () => {
+    report(replayed(input), Options { file: none, functions: [], histories: false })
+  })
+}
+
+const long_name = "x".repeat(100_000)
+
+test "a long assumption that discards many copies takes little memory" {
+  var input = "0 compile 0 f; 0 assume 0 {long_name}; 0 install 0; "
+  for id in 1..2000 { input.add("0 compile {id} g; 0 inline {id} 0; ") }
+  expect summary_in_little_memory("{input}1 invalidate {long_name}").contains("in 2,000 discards")
 }
