@@ -1,6 +1,6 @@
 // Each function's stretches of slow and fast execution.
 import ./log { Micros }
-import ./run { Compilation, Run }
+import ./run { Compilation, Name, Run }
 
 pub type Speed = slow | fast
 
@@ -9,7 +9,7 @@ data Span { from: Micros, to: Micros }
 pub data Stretch { from: Micros, to: Micros, speed: Speed }
 
 // The stretches run from the start of the function's first compilation to the end of the log.
-pub data History { function: Text, compilations: List<Compilation>, stretches: List<Stretch> }
+pub data History { function: Name, compilations: List<Compilation>, stretches: List<Stretch> }
 
 pub fn Stretch.length(self) -> Micros { @to - @from }
 

@@ -8,7 +8,7 @@ pub spec fn has_one_cause(found: Loop) -> Bool {
   }
 }
 
-pub spec fn with_cause(discards: [Discard], function: Text, trigger: Trigger) -> [Discard] {
+pub spec fn with_cause(discards: [Discard], function: Name, trigger: Trigger) -> [Discard] {
   discards.filter(each => each.trigger == trigger and each.function == function)
 }
 

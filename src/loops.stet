@@ -3,7 +3,7 @@ part loop_rules, proofs/loops
 
 import ./history { History, Stretch, are_histories_of, are_in_order }
 import ./log { Micros }
-import ./run { Mark, Run, Trigger }
+import ./run { Mark, Name, Run, Trigger }
 import ./waste { Discard, Group, all_discards, are_groups_of, charge_for }
 
 // It takes two rounds to have a time between them.
@@ -16,7 +16,7 @@ pub type Outcome =
 
 // All of one function's discards for one trigger.
 pub data Loop {
-  function: Text,
+  function: Name,
   trigger: Trigger,
   discards: List<Discard>,
   rounds: List<Mark>,  // the first discard of each
@@ -153,7 +153,7 @@ spec fn is_longest(time: Int, stretches: [Stretch], first: Int) -> Bool {
       or any i in first..stretches.size { stretches[i].to - stretches[i].from == time })
 }
 
-fn fast_times_by_function(histories: [History]) -> Map<Text, FastTimes> {
+fn fast_times_by_function(histories: [History]) -> Map<Name, FastTimes> {
   proved require every history in histories { are_in_order(history.stretches) }
   claim every function, times in result {
     any history in histories {

@@ -57,7 +57,7 @@ fn read_run(file: cli.FileOrDash?) -> Run {
 }
 
 fn history_of(function: Str, histories: [History]) -> read History {
-  histories.first_where(each => each.function == function)
+  histories.first_where(each => each.function.value == function)
     else fail Failure.unknown_function(function)
 }
 

@@ -67,7 +67,7 @@ fn Model.invalidate(edit self, name: Str, line: Int) {
     version.is_broken = true
     if version.ended is not none { continue }
 
-    version.end(@now, line, :broken(name))
+    version.end(@now, line, :broken(Frozen.of(copy name)))
     if nearest.made_in != version.function { version.through = nearest.made_in }
     discards += 1
   }
@@ -121,7 +121,7 @@ fn Model.step(edit self, edit rng: random.Rng, planned_kind: Int?) -> (Text, Tex
       ("install {version.id}", fault)
     }
     else => {
-      version.end(@now, line, if reason == "c" { none } else { :stated(reason) })
+      version.end(@now, line, if reason == "c" { none } else { :stated(Frozen.of(reason)) })
       (if reason == "c" { "retire {version.id}" } else { "discard {version.id} {reason}" }, none)
     }
   }
@@ -245,7 +245,9 @@ fn Model.findings(self, min_rounds: Int) -> List<Text> {
     }
   }
 
-  for trigger in reasons.flat_map(name => [Trigger.broken(name), Trigger.stated(name)]) {
+  for trigger in reasons
+      .map(name => Frozen.of(name))
+      .flat_map(name => [Trigger.broken(name), Trigger.stated(name)]) {
     group = @versions.filter(each => each.trigger == trigger)
     if not group.is_empty() {
       found.push("{trigger} {group.map(each => each.start_line)} {waste_of(group)}")
@@ -267,7 +269,7 @@ fn Model.findings(self, min_rounds: Int) -> List<Text> {
 
 fn findings_of(run: Run, min_rounds: loops.RoundCount) -> List<Text> {
   var found = run.compilations.map(each => {
-    through = if each.fate is :discarded(_, _, some(function)) { function } else { "" }
+    through = if each.fate is :discarded(_, _, some(function)) { function.value } else { "" }
     "{each.id} ended {each.ended()?.at else -1} {through}"
   })
 

@@ -4,8 +4,10 @@
 // only once, so all the breaks in a log together follow each link at most once.
 part proofs/reliance
 
+import ./run { Name }
+
 // A compilation that relies on an assumption, and the function whose code made that assumption.
-pub data Reliance { compilation: Size, made_in: Text }
+pub data Reliance { compilation: Size, made_in: Name }
 
 // A compilation is stale once an assumption that it relied on has broken.
 data Node { copiers: List<Size> = [], is_stale: Bool = false }

@@ -1,9 +1,11 @@
+import ./run { name_of }
+
 // Each pair in `copies` is an original and its copier.
 fn graph_of(size: Int, assumptions: [(Size, Str)], copies: [(Size, Size)] = []) -> Graph {
   var graph = Graph.new()
   for _ in 0..size { graph.add_compilation() }
   for (compilation, assumption) in assumptions {
-    graph.add_assumption(assumption, Reliance { compilation, made_in: "f{compilation}" })
+    graph.add_assumption(assumption, Reliance { compilation, made_in: name_of("f{compilation}") })
   }
 
   for (original, copier) in copies { graph.add_copy(original, copier) }
@@ -40,6 +42,6 @@ test "a compilation goes stale only once" {
 test "an assumption can be made again after it breaks" {
   var graph = graph_of(2, [(0, "a")])
   expect graph.affected_by("a") == "0 by f0"
-  graph.add_assumption("a", Reliance { compilation: 1, made_in: "g" })
+  graph.add_assumption("a", Reliance { compilation: 1, made_in: name_of("g") })
   expect graph.affected_by("a") == "1 by g"
 }

@@ -3,7 +3,7 @@ part replay_rules
 
 import ./log { Entry, Event, Micros }
 import ./reliance { Graph, Reliance }
-import ./run { Compilation, Fate, Mark, Run, Trigger }
+import ./run { Compilation, Fate, Mark, Name, Run, Trigger, name_of }
 
 pub type Contradiction =
   | time_goes_back(previous: Micros)
@@ -29,7 +29,7 @@ pub fn Contradiction.message(self) -> Text {
 }
 
 // What an id names: a compilation, or a function that was inlined into one, at any depth.
-data Code { compilation: Size, inlined: Text? }
+data Code { compilation: Size, inlined: Name? }
 
 pub type Replay {
   compilations: List<Compilation> = [],
@@ -102,7 +102,7 @@ pub fn Replay.apply(edit self, entry: Entry, line: Int) {
     :inline_compiled(host, original) => @inline_compiled(host, original)
     :install(id) => @install(id, mark)
     :invalidate(assumption) => @invalidate(assumption, mark)
-    :discard(id, reason) => @end_compilation(id, :discarded(mark, :stated(reason), none))
+    :discard(id, reason) => @end_compilation(id, :discarded(mark, :stated(name_of(reason)), none))
     :retire(id) => @end_compilation(id, :retired(mark))
     :end => @has_ended = true
   }
@@ -128,7 +128,7 @@ pub fn Replay.finish(take self) -> Run {
 
 fn Replay.compile(edit self, id: Str, function: Str, started: Mark) {
   introduce(edit @codes, id, Code { compilation: @compilations.size, inlined: none })
-  @compilations.push(Compilation { id, function, started })
+  @compilations.push(Compilation { id, function: name_of(function), started })
   @graph.add_compilation()
 }
 
@@ -140,7 +140,7 @@ fn Replay.assume(edit self, id: Str, assumption: Str) {
 
 fn Replay.inline_source(edit self, host: Str, id: Str, function: Str) {
   compilation = @unfinished_code(host).compilation
-  introduce(edit @codes, id, Code { compilation, inlined: function })
+  introduce(edit @codes, id, Code { compilation, inlined: name_of(function) })
 }
 
 fn Replay.inline_compiled(edit self, host: Str, original_id: Str) {
@@ -168,6 +168,7 @@ fn Replay.invalidate(edit self, assumption: Str, mark: Mark) {
 
   spec before = @compilations
   affected = @graph.invalidate(assumption)
+  trigger = Trigger.broken(name_of(assumption))
   var is_harmless = true
   for done, reliance in affected {
     invariant every index in 0..before.size {
@@ -185,7 +186,7 @@ fn Replay.invalidate(edit self, assumption: Str, mark: Mark) {
     if compilation.fate is not :live { continue }
 
     through = if reliance.made_in == compilation.function { none } else { some(reliance.made_in) }
-    compilation.fate = :discarded(mark, :broken(assumption), through)
+    compilation.fate = :discarded(mark, trigger, through)
     is_harmless = false
   }
 

@@ -34,7 +34,7 @@ spec fn has_right_ids(before: Replay, after: Replay, event: Event) -> Bool {
         after.is_part_of(id, before.compilations.size) and after.codes[id].inlined is none
       :inline_source(host, new_id, function) if id == new_id => after.codes.get(id) is some(code)
         and before.is_part_of(host, code.compilation)
-        and code.inlined == function
+        and code.inlined == name_of(function)
       else => after.codes.get(id) == before.codes.get(id)
     }
   }
@@ -54,8 +54,8 @@ spec fn has_right_compilations(
   mark: Mark,
 ) -> Bool {
   match event {
-    :compile(id, function) =>
-      after == before.compilations + [Compilation { id, function, started: mark }]
+    :compile(id, function) => after
+      == before.compilations + [Compilation { id, function: name_of(function), started: mark }]
     :invalidate(assumption) => is_exact_break(before, after, assumption, mark)
     else => after.size == before.compilations.size and every index, each in before.compilations {
       after[index] == after_event(each, event, mark)
@@ -68,7 +68,7 @@ spec fn after_event(each: Compilation, event: Event, mark: Mark) -> Compilation 
     :install(id) if id == each.id => Compilation { ..each, installed: mark }
     :discard(id, reason) if id == each.id and each.fate is :live => Compilation {
       ..each,
-      fate: :discarded(mark, :stated(reason), none),
+      fate: :discarded(mark, :stated(name_of(reason)), none),
     }
     :retire(id) if id == each.id and each.fate is :live => Compilation {
       ..each,
@@ -96,7 +96,8 @@ spec fn is_discarded_by(
   mark: Mark,
 ) -> Bool {
   after.fate is :discarded(_, _, through)
-    and after == Compilation { ..before, fate: :discarded(mark, :broken(assumption), through) }
+    and after
+      == Compilation { ..before, fate: :discarded(mark, :broken(name_of(assumption)), through) }
 }
 
 // Whether the line counted a break, and counted it as harmless just if it discarded nothing.

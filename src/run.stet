@@ -1,9 +1,20 @@
 // What happened in one run of the runtime, once its log has been replayed.
 import ./log { Micros }
 
+// The name of a function or a trigger. It's shared, since one line's name can reach any number of
+// compilations.
+pub type Name = Frozen<Text>
+
+pub fn name_of(text: Str) -> Name {
+  // The claims in replay_rules.stet call this too, so they rest on it.
+  claim result.value == text
+
+  Frozen.of(copy text)
+}
+
 // Why code was thrown away. A stated reason is never the same trigger as an assumption, even if
 // they're spelled alike.
-pub type Trigger = broken(assumption: Text) | stated(reason: Text)
+pub type Trigger = broken(assumption: Name) | stated(reason: Name)
 
 // A point in the log. Lines put events with equal times in order.
 pub data Mark { at: Micros, line: Int }
@@ -12,11 +23,11 @@ pub type Fate =
   | live
   | retired(Mark)
   // `through` is the copied function that made the broken assumption, if another function did.
-  | discarded(Mark, Trigger, through: Text?)
+  | discarded(Mark, Trigger, through: Name?)
 
 pub data Compilation {
   id: Text,
-  function: Text,
+  function: Name,
   started: Mark,
   installed: Mark? = none,
   fate: Fate = :live,

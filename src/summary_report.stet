@@ -54,7 +54,7 @@ fn loops_section(title: Str, found: [Loop], run: Run) -> Text {
 
 fn loop_entry(found: Loop, run: Run) -> Text {
   var lines: List<Text> = [describe(found.trigger)]
-  copies = Set.of(found.discards.filter_map(discard => discard.through)).keys()
+  copies = Set.of(found.discards.filter_map(discard => discard.through)).map(name => name.value)
   if not copies.is_empty() { lines.push("made in its copy of {safe(copies.join(", "))}") }
 
   wasted = millis(total_waste(found.discards))

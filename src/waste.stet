@@ -1,11 +1,11 @@
 // Charges each discarded compilation's time to the one trigger that threw it away.
 import ./log { Micros }
-import ./run { Compilation, Mark, Run, Trigger }
+import ./run { Compilation, Mark, Name, Run, Trigger }
 
 pub data Discard {
-  function: Text,
+  function: Name,
   trigger: Trigger,
-  through: Text?,
+  through: Name?,
   started: Mark,
   discarded: Mark,
   waste: Micros,

@@ -50,3 +50,15 @@ check '
     print t + 5, "discard", i, "reason" int(i / 3)
   }
 ' "never settle: $((size / 3)) "
+
+# Every compilation depends on two names of 4 MB, so copying or hashing them for each would take far
+# too long. The histories are left out, since they print those names in every row.
+awk -v n="$size" 'BEGIN {
+  for (name = "x"; length(name) < 4000000; ) name = name name
+  print 0, "compile", 0, "f"; print 0, "inline", 0, "part", name
+  print 0, "assume", "part", name; print 0, "install", 0
+  for (i = 1; i < n; i++) { print 0, "compile", i, "g"; print 0, "inline", i, 0 }
+  print 1, "invalidate", name
+}' > log
+timeout 20 "$PROGRAM" log > report
+head -3 report | tr -d , | grep -F "wasted in $size discards" > /dev/null

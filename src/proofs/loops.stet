@@ -6,7 +6,7 @@ spec fn are_found(
   loops: [Loop],
   discards: [Discard],
   min_rounds: Int,
-  is_done: fn(Trigger, Text) -> Bool,
+  is_done: fn(Trigger, Name) -> Bool,
 ) -> Bool {
   share_out(loops, discards)
     and (every found in loops { is_done(found.trigger, found.function) })
@@ -32,7 +32,7 @@ proof fn filter_twice<T: Exact>(
   if items.size > 0 { filter_twice(items[..items.size - 1], first, second, both) }
 }
 
-proof fn narrows(discards: [Discard], function: Text, trigger: Trigger) {
+proof fn narrows(discards: [Discard], function: Name, trigger: Trigger) {
   claim discards.filter(each => each.trigger == trigger).filter(each => each.function == function)
     == with_cause(discards, function, trigger)
 }
