@@ -26,3 +26,16 @@ test "a history shows each stretch, and what became of each compilation" {
 
     """
 }
+
+test "a very long id is shown in full, and doesn't widen the other rows" {
+  long_id = "x".repeat(1000)
+  run = replayed("0 compile 1 f; 0 compile {long_id} f; 0 compile 333 f")
+  expect render(histories(run)[0], run.end).ends_with("""
+
+      id   line  started ms  compiling ms  ended ms  fate
+      1       1       0.000         0.000         -  still compiling
+      {long_id}  2  0.000  0.000  -  still compiling
+      333     3       0.000         0.000         -  still compiling
+
+    """)
+}
