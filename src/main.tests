@@ -212,3 +212,19 @@ test "no word of a log is stored again for each line that depends on it" {
   input = log_with_fan_out(each("DIRECT", "INDIRECT")).replace(" {word}", " {long_name}")
   expect summary_in_little_memory(input).contains("in 1,002 discards")
 }
+
+test "a long word of the log lengthens only the lines that show it" (seed: u64) with scenarios {
+  var rng = random.new(seed)
+  lines = Model.random(edit rng).text(1).lines().map(line => line.words().map(word => copy word))
+  operands = lines.filter(words => words[0] != "#").flat_map(words => copy words[2..])
+  chosen = rng.choice(operands) else return
+  long_word = "x".repeat(1000)
+  input = lines
+    .map(words => words.map(word => if word == chosen { long_word } else { word }).join(" "))
+    .join("\n")
+  with_tool(() => {
+    outcome = run_command(each("", "--histories"), input: input)
+    expect outcome.exit_code == 0
+    expect outcome.stdout.lines().all(line => line.replace(long_word, "").size < 120)
+  })
+}
