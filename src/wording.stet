@@ -22,13 +22,24 @@ pub fn describe(trigger: Trigger) -> Text {
   }
 }
 
-// Lays out indented rows under their headings. Names belong in the last column, so that a long one
-// doesn't widen every row.
+// A cell that's wider than a terminal can't be lined up, and would only fill other rows with
+// blanks.
+const max_aligned_bytes = 200
+
+// Lays out indented rows under their headings. The last column isn't padded, so names belong there.
+// A row with a very long cell anywhere else is left out of the alignment.
 pub fn table_of(columns: [(Str, Align)], take rows: List<List<Text>>) -> Text {
   rows.insert(0, columns.map(((heading, _)) => "{heading}"))
+  var long_lines = Map<Int, Text>()
+  for index, edit row in rows {
+    if row[..columns.size - 1].any(cell => cell.size > max_aligned_bytes) {
+      long_lines[index] = unicode.format_table([replace(edit row, [])], []).trim_suffix("\n")
+    }
+  }
+
   var text = ""
-  for line in unicode.format_table(rows, columns.map(((_, align)) => align)).lines() {
-    text.add("  {line}\n")
+  for index, line in unicode.format_table(rows, columns.map(((_, align)) => align)).lines() {
+    text.add("  {long_lines.get(index) else line}\n")
   }
 
   text
