@@ -228,3 +228,13 @@ test "a long word of the log lengthens only the lines that show it" (seed: u64) 
     expect outcome.stdout.lines().all(line => line.replace(long_word, "").size < 120)
   })
 }
+
+test "a log whose lines end in a bare CR is refused" with scenarios {
+  with_tool(() => {
+    input = each(copy shop_log, copy "0 compile 1 f\n5 install 1\n".bytes).replace("\n", "\r")
+    expect run_command("", input: input) == CommandResult {
+      exit_code: 1,
+      stderr: "deopts: line 1: the line has a carriage return in it, but must end in LF or CR LF\n",
+    }
+  })
+}
