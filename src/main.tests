@@ -238,3 +238,26 @@ test "a log whose lines end in a bare CR is refused" with scenarios {
     }
   })
 }
+
+test "no line ending hides an event: the report is the same, or the line is refused" (seed: u64)
+    with scenarios {
+  var rng = random.new(seed)
+  model = Model.random(edit rng)
+  text = model.text(1)
+  lines = text.lines()
+  bare = rng.below(lines.size * 2)  // Half the logs have no bare CR.
+  var input = ""
+  for index, line in lines {
+    input.add(line + if index == bare { "\r" } else { ["\n", "\r\n", "\r\r\n"][rng.below(3)] })
+  }
+
+  with_tool(() => {
+    outcome = run_command("", input: input)
+    if bare < lines.size - 1 {
+      expect outcome.exit_code == 1 and outcome.stdout == ""
+      expect outcome.stderr.starts_with("deopts: line {bare + 1}: ")
+    } else {
+      expect outcome == CommandResult { stdout: Report { model, tick: 1 }.summary(3) }
+    }
+  })
+}
