@@ -52,7 +52,8 @@ unknown function or a file that can't be read, and 3 if the report couldn't be w
 ## The log
 Each line is a time in whole microseconds, which never goes back, and then an event. An id is any
 word that hasn't been introduced before. A name takes the rest of the line, so it may hold spaces.
-Blank lines and lines that begin with `#` are skipped.
+Blank lines and lines that begin with `#` are skipped. Lines end in LF or CR LF, and a CR in the
+middle of one is a fault.
 
 | Event | Meaning |
 |-|-|

@@ -16,7 +16,7 @@ pub type Event =
   | retire(id: Str)
   | end
 
-pub type SyntaxError = not_utf8 | bad_time | unknown_event | bad_fields(Kind)
+pub type SyntaxError = not_utf8 | bare_cr | bad_time | unknown_event | bad_fields(Kind)
 
 pub table Kind | usage: Str {
   compile      | "compile ID FUNCTION"
@@ -32,6 +32,7 @@ pub table Kind | usage: Str {
 pub fn SyntaxError.message(self) -> Text {
   match self {
     :not_utf8 => "the line isn't UTF-8"
+    :bare_cr => "the line has a carriage return in it, but must end in LF or CR LF"
     :bad_time => "expected a time in whole microseconds, from 0 to {Int.max_value()}"
     :unknown_event => "expected an event: {Kind.all.map(kind => kind.name).join(", ")}"
     :bad_fields(kind) => "expected TIME {kind.usage}"
@@ -43,6 +44,9 @@ const blank = ascii_set(" \t")
 // Returns none for a blank line or a comment.
 pub fn parse(line: [u8]) -> Entry? {
   trimmed = line.trim()
+
+  // What follows a CR is probably another event, which would pass for part of a name or a comment.
+  if trimmed.has('\r') { fail SyntaxError.bare_cr }
   if trimmed.is_empty() or trimmed[0] == '#' { return none }
 
   text = trimmed.utf8() else fail SyntaxError.not_utf8
