@@ -60,3 +60,11 @@ test "a loop that left its function slow is reported as never settling" {
         stopped, but the function never stayed fast in the 1.000 ms since
     """)
 }
+
+test "a function that recovered too late to settle isn't said never to have stayed fast" {
+  rounds =
+    "0 compile 1 f; 10 discard 1 x; 10 compile 2 f; 20 discard 2 x; 20 compile 3 f; 30 discard 3 x"
+  expect summary("{rounds}; 30 compile 4 f; 32 install 4; 51 end").contains(
+    "stopped, but in the 0.021 ms since, the function never stayed fast for over 0.020 ms\n"
+  )
+}
