@@ -128,7 +128,11 @@ fn Report.loops_section(self, min_rounds: Int, has_settled: Bool) -> Text? {
       if outcome == "ongoing" {
         entry.add("    still going: the last discard is {quiet} ms before the log ends\n")
       } else if outcome == "left_slow" {
-        entry.add("    stopped, but the function never stayed fast in the {quiet} ms since\n")
+        needed = 2 * (List.filled_by(rounds.size - 1, i => rounds[i + 1] - rounds[i]).max() else 0)
+        since = @speeds(function)[last - @start()..]
+        expect not since.contains("#".repeat(needed + 1))  // What the sentence says is true.
+        entry.add("    stopped, but in the {quiet} ms since, ")
+        entry.add("the function never stayed fast for over {@ms(needed)} ms\n")
       }
 
       entries.push(Ranked { weight: waste_of(own), item: entry })
