@@ -12,7 +12,7 @@ pub type RoundCount = Int where it >= 2, "must be 2 or more"
 pub type Outcome =
   | settled    // The function stayed fast for a long time after the last discard.
   | ongoing    // The log ends before a long time has passed.
-  | left_slow  // A long time passed, but the function never stayed fast.
+  | left_slow  // A long time passed, but the function never stayed fast for that long.
 
 // All of one function's discards for one trigger.
 pub data Loop {
@@ -112,7 +112,7 @@ fn ending_of(
 
   last_discard = discards.map(each => each.discarded.at).max() else panic("a round has a discard")
   fast_time = fast_times.longest_after(last_discard)
-  (last_discard, outcome_of(longest_gap(rounds), run_end - last_discard, fast_time))
+  (last_discard, outcome_of(patience_for(rounds), run_end - last_discard, fast_time))
 }
 
 fn longest_gap(rounds: [Mark]) -> Micros {
@@ -128,8 +128,13 @@ fn longest_gap(rounds: [Mark]) -> Micros {
 }
 
 // A log can end anywhere in a round, so a long time has to be well over the loop's own pace.
-fn outcome_of(longest_gap: Micros, quiet_time: Micros, fast_time: Micros) -> Outcome {
-  patience = i128(longest_gap) * 2
+pub fn patience_for(rounds: [Mark]) -> i128 {
+  claim every time: Int { is_long(time, rounds) == (time > result) }
+
+  i128(longest_gap(rounds)) * 2
+}
+
+fn outcome_of(patience: i128, quiet_time: Micros, fast_time: Micros) -> Outcome {
   if fast_time > patience {
     :settled
   } else if quiet_time > patience {

@@ -63,8 +63,12 @@ fn loop_entry(found: Loop, run: Run) -> Text {
   quiet_time = millis(run.end - found.last_discard)
   match found.outcome {
     :ongoing => lines.push("still going: the last discard is {quiet_time} ms before the log ends")
-    :left_slow =>
-      lines.push("stopped, but the function never stayed fast in the {quiet_time} ms since")
+    :left_slow => {
+      patience = millis(loops.patience_for(found.rounds))
+      lines.push(
+        "stopped, but in the {quiet_time} ms since, the function never stayed fast for over {patience} ms"
+      )
+    }
     :settled => {}
   }
 

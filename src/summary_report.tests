@@ -57,7 +57,7 @@ test "a loop that left its function slow is reported as never settling" {
       f
         stated reason: x
         0.003 ms wasted in 3 rounds, with discards from 0.001 to 0.003 ms
-        stopped, but the function never stayed fast in the 1.000 ms since
+        stopped, but in the 1.000 ms since, the function never stayed fast for over 0.002 ms
     """)
 }
 
