@@ -37,6 +37,10 @@ fn read_run(file: cli.FileOrDash?) -> Run {
     line == log.parse.calls.size and last log.parse(_) returned some(parsed) and parsed == entry
   }
 
+  // The replay is never started again, and the run is returned just as it finished.
+  claim Replay.new.calls.size <= 1
+  claim if succeeds { Replay.finish returned result }
+
   // Reading stops at the first fault and names its line. No other line is blamed.
   claim before log.parse(_) { log.parse never failed and Replay.apply never failed }
   claim (fails Failure(_)) == (log.parse failed _ or Replay.apply failed _)
