@@ -47,7 +47,8 @@ Functions, longest slow first (# fast, . slow, + both)
 ```
 
 It exits with 0 after a report, 1 for a faulty log (naming the line), 2 for a wrong option, an
-unknown function or a file that can't be read, and 3 if the report couldn't be written.
+unknown function or a file that can't be read, and 3 if the report couldn't be written. If the
+report's reader stops early, as `head` does, it ends quietly with 141.
 
 ## The log
 Each line is a time in whole microseconds, which never goes back, and then an event. An id is any

@@ -34,5 +34,11 @@ if [ -w /dev/full ]; then
   expect_text err 'the output is incomplete'
 fi
 
+# A reader that stops early ends the command quietly. The report is far larger than a pipe holds.
+awk 'BEGIN { for (i = 0; i < 20000; i++) print 0, "compile", i, "f" i }' > wide
+{ code=0; "$PROGRAM" wide 2> err || code=$?; echo "$code" > code; } | head -1 > /dev/null
+expect_text code 141
+[ ! -s err ] || { echo "expected no message, but got: $(cat err)"; exit 1; }
+
 expect_exit 0 "$PROGRAM" --help
 expect_text out usage
