@@ -7,7 +7,18 @@
   yes, in full, since the log doesn't tell how much the code saved. Retired code is never waste.
 - **When is something a loop, and when has it settled?** SPEC.md gives no numbers. We take three
   rounds as a loop. It has settled if the function then stayed fast for more than twice the longest
-  time between two rounds.
+  time between two rounds. That has some odd results:
+  - A function that has recovered, but not yet for that long, is listed under "never settle".
+  - One long early gap sets the pace. With discards at 0 s, 600 s and 600.001 s, the loop is "still
+    going" after 1,100 s of fast code. The latest or the median gap could be used instead.
+  - If all the rounds have the same time, as with a coarse clock, one fast microsecond settles them.
+    A least time to settle would prevent that.
+- **Does all installed code count as fast?** We say yes, since the log has no tiers. So if a runtime
+  logs its baseline code too, and gives up optimizing a function, that loop counts as settled.
+- **Should a log that was cut off be refused?** We accept a log with no `end`, or no final line
+  ending, so that a crashed run can be studied. But a last line that's cut inside a name or an id is
+  then read as it stands: `invalidate shape 12`, cut short, breaks `shape 1`. We could instead
+  refuse or skip a last line that has no ending.
 
 ## Rules that must always hold
 1. Breaking an assumption discards every live compilation that relied on it, even through copies of
@@ -35,6 +46,10 @@
   a function that's only ever inlined has no history.
 - If a compilation relied on a broken assumption in several ways, the report names the function
   that's the fewest compiled copies away, and of those the one whose `assume` line came first.
+- A loop's "made in its copy of" lists the copies behind any of its discards. In other rounds the
+  function may have made the assumption itself.
+- A control character in a name, even a tab, is printed as U+FFFD, so different names can look alike.
+- In a history, a row whose id has more than 200 bytes isn't lined up with the others.
 - Other triggers in between don't split a loop. A function has at most one loop for each trigger.
 - A compilation that's unfinished when the log ends counts as compiling time, and not as waste.
 - In the report, loops go by their waste, most first. Rows that tie go by their first compilation,

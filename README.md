@@ -113,6 +113,8 @@ src/replay_rules.stet and src/loop_rules.stet have the main definitions.
   good one gives.
 - The function that's named in "made in its copy of", and the wording of a refusal.
 - That a sound log gets a report, and that nothing panics on the way.
+- That the command hands each step the last one's result and the right options.
+- That a long name is stored once, however many compilations depend on it.
 - All of the reports' text: the totals and columns that are added up for it, which section a loop is
   listed in, the order of the rows and the timeline.
 
@@ -123,5 +125,6 @@ damaged logs, and large logs through the built program.
 **Checked at run time:** that a compilation starts before it's installed or ends, and arithmetic and
 indexes wherever they aren't proved.
 
-The whole run is kept in memory. Logs of three million compilations (250 to 370 MB) took 6 to 14
-seconds and up to 3.5 GB.
+The whole run and its report are kept in memory. Logs of three million compilations (260 to 390 MB)
+took 4 to 14 seconds and up to 3.1 GB. A history prints a discard's trigger in each row, so with very
+long names it can be much larger than the log.
