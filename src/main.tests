@@ -3,7 +3,7 @@ import random
 import tasks
 import server/scenarios { CommandResult, run_command }
 import ./helpers { replayed }
-import ./model { Model }
+import ./model { Model, left_out_line }
 import ./model_report { Report }
 
 const small_log = "# A comment\r\n0 compile 1 f\r\n\r\n1500 install 1\r\n3200 end"
@@ -111,7 +111,7 @@ test "a damaged log gives a report or a line number, and never a panic" (
   with_tool(() => {
     outcome = run_command(each("", "--histories"), input: input)
     if outcome.exit_code == 0 {
-      expect outcome.stderr == ""
+      expect outcome.stderr == (left_out_line(input).map(line => cut_warning(line)) else "")
     } else {
       expect outcome.exit_code == 1 and outcome.stdout == ""
       expect outcome.stderr.starts_with("deopts: line ")
@@ -394,6 +394,47 @@ test "a fault is still refused, with no warning, in a log that has no last endin
     expect run_command("", input: six_lines.replace("\n", "\r")) == CommandResult {
       exit_code: 1,
       stderr: "deopts: line 1: the line has a carriage return in it, but must end in LF or CR LF\n",
+    }
+  })
+}
+
+// What a log has to give, going by what the command gives for logs that end in LF.
+fn outcome_by_whole_lines(options: Str, input: [u8]) -> CommandResult {
+  line = left_out_line(input) else return run_command(options, input: concat([input, "\n"]))
+  without = run_command(options, input: input[..(input.find_last('\n') else -1) + 1])
+  if without.exit_code == 1 { return without }
+  CommandResult { ..without, stderr: cut_warning(line) + without.stderr }
+}
+
+// Each line has its ending. There are blank lines, indents and characters of several bytes.
+fn untidy_lines(text: Str, edit rng: random.Rng) -> List<Text> {
+  var lines = text.replace(" a\n", " é 型\n").replace(" g\n", " g🔥\n").lines().map(line => {
+    ["", "", " \t", "\r"][rng.below(4)] + line + ["\n", "\r\n", " \r\r\n", "\n \n"][rng.below(4)]
+  })
+
+  if rng.below(2) == 0 { lines[0].insert(0, "\u{feff}") }
+  lines
+}
+
+test "wherever a log is cut, only its whole lines count, and what's left out is told" (seed: u64)
+    with scenarios {
+  var rng = random.new(seed)
+  model = Model.random(edit rng)
+  is_sound = rng.below(3) > 0
+  faults_from = if is_sound { model.lines.size } else { rng.below(model.lines.size) }
+  lines = untidy_lines(model.text(250, faults_from), edit rng)
+
+  // The first line, the `end` and what follows it are each too rare to leave to chance.
+  index =
+    [0, lines.size - 2, lines.size - 1, rng.below(lines.size), rng.below(lines.size)][rng.below(5)]
+  options = ["", "--rounds 2", "--histories", "-f f", "-f unknown"][rng.below(5)]
+  with_tool(() => {
+    for size in 0..=lines[index].size {
+      input = concat([lines[..index].join("").bytes, lines[index].bytes[..size]])
+      scenarios.write_file("cut", input)
+      outcome = run_command(options + ["", " cut"][rng.below(2)], input: input)
+      expect outcome == outcome_by_whole_lines(options, input)
+      if is_sound { expect outcome.exit_code != 1 }
     }
   })
 }

@@ -206,6 +206,17 @@ pub fn Model.text(self, tick: Int, faults_from: Int = Int.max_value()) -> Text {
   text
 }
 
+// The number of the log's last line, if that has no LF and isn't one of the kinds that need none.
+pub fn left_out_line(input: [u8]) -> Int? {
+  lines = (input.strip_prefix("\u{feff}") else input).split('\n').list()
+  last = lines[lines.size - 1]
+  words = last.words().list()
+  if words.is_empty() or words[0].starts_with("#") { return none }
+  if words.size == 2 and words[0].parse_digits(10) is not none and words[1] == "end" { return none }
+  if last.split('\r').filter(part => part.words().count() > 0).size > 1 { return none }
+  lines.size
+}
+
 pub fn Model.is_fast(self, function: Str, at: Int) -> Bool {
   @versions.any(
     each => each.function == function and (each.installed else @now) <= at < (each.ended else @now)
