@@ -16,6 +16,9 @@ pub type Event =
   | retire(id: Str)
   | end
 
+// A blank line or a comment is skipped.
+pub type Line = entry(Entry) | skipped | cut_off
+
 pub type SyntaxError = not_utf8 | bare_cr | bad_time | unknown_event | bad_fields(Kind)
 
 pub table Kind | usage: Str {
@@ -40,6 +43,38 @@ pub fn SyntaxError.message(self) -> Text {
 }
 
 const blank = ascii_set(" \t")
+
+// Takes a line with its ending. A last line that has none may be the start of a longer one, so
+// neither its event nor its fault is believed. But `end` starts no other event, and a CR in the
+// middle is a fault however the line goes on.
+pub fn read_line(line: [u8]) -> Line {
+  // A line that has its ending is just what it parses as.
+  claim parse.calls.size == 1
+  claim before parse(parsed) { parsed == line }
+  claim if line.ends_with("\n") {
+    fails == (parse failed _) and (if succeeds { result is not :cut_off })
+  }
+
+  claim if succeeds and result is :entry(entry) { parse returned some(entry) }
+  claim if succeeds { (result is :skipped) == (parse returned none) }
+
+  // Without its ending, only `end` is believed, and only a CR in the middle is refused.
+  claim if not line.ends_with("\n") {
+    fails == (parse failed SyntaxError.bare_cr)
+      and (if succeeds {
+        (result is :entry(_)) == (parse returned some(Entry { event: :end, .. }))
+      })
+  }
+
+  has_ending = line.ends_with("\n")
+  parsed = parse(line) catch e {
+    if has_ending or e is :bare_cr { fail e }
+    return :cut_off
+  }
+
+  entry = parsed else return :skipped
+  if has_ending or entry.event is :end { :entry(entry) } else { :cut_off }
+}
 
 // Returns none for a blank line or a comment.
 pub fn parse(line: [u8]) -> Entry? {

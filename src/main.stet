@@ -1,6 +1,7 @@
 // The deopts command. This is the only module that reads or prints anything.
 import cli
 import io
+import streams
 import system
 import ./history { History }
 import ./history_report
@@ -23,18 +24,41 @@ Options is cli.Cli { file as "LOG", functions as "-f --function NAME" }
 
 type Failure = bad_line(number: Int, message: Text) | unknown_function(Text)
 
+const byte_order_mark = "\u{feff}"
+
+// Calls `handle` with each line and its ending, which `Reader.each_line` would drop.
+fn for_each_line<E>(file: cli.FileOrDash?, handle: fn([u8]) fails E) {
+  var input = io.reader_or_stdin(file?.path()), lines = streams.LineReader.new(system.no_limit)
+  loop {
+    has_line = lines.next(() => input.next()) catch streams.LineTooLong(_) {
+      panic("lines have no limit")
+    }
+
+    if not has_line { return }
+
+    line = lines.line_with_ending()
+    handle(if lines.number == 1 { line.strip_prefix(byte_order_mark) else line } else { line })
+  }
+}
+
+fn warn_of_cut_line(number: Int) {
+  Log.line("deopts: line {number} has no line ending and may be cut off, so it was left out")
+}
+
 fn read_run(file: cli.FileOrDash?) -> Run {
   // Every event is applied before the next line is read, and has its own line's number.
-  claim before log.parse(_) {
-    after log.parse(_) returned some(_) { Replay.apply returned _ }
+  claim before log.read_line(_) {
+    after log.read_line(_) returned :entry(_) { Replay.apply returned _ }
   }
 
   claim if succeeds {
-    after log.parse(_) returned some(_) { Replay.apply returned _ }
+    after log.read_line(_) returned :entry(_) { Replay.apply returned _ }
   }
 
   claim before Replay.apply(_, entry, line) {
-    line == log.parse.calls.size and last log.parse(_) returned some(parsed) and parsed == entry
+    line == log.read_line.calls.size
+      and last log.read_line(_) returned :entry(parsed)
+      and parsed == entry
   }
 
   // The replay is never started again, and the run is returned just as it finished.
@@ -42,18 +66,22 @@ fn read_run(file: cli.FileOrDash?) -> Run {
   claim if succeeds { Replay.finish returned result }
 
   // Reading stops at the first fault and names its line. No other line is blamed.
-  claim before log.parse(_) { log.parse never failed and Replay.apply never failed }
-  claim (fails Failure(_)) == (log.parse failed _ or Replay.apply failed _)
+  claim before log.read_line(_) { log.read_line never failed and Replay.apply never failed }
+  claim (fails Failure(_)) == (log.read_line failed _ or Replay.apply failed _)
   claim if fails Failure(failure) {
-    failure is :bad_line(number, _) and number == log.parse.calls.size
+    failure is :bad_line(number, _) and number == log.read_line.calls.size
   }
 
   var state = Replay.new(), line_number = 0
-  io.reader_or_stdin(file?.path()).each_line(system.no_limit, line => {
+  for_each_line(file, text => {
     line_number += 1
-    entry = log.parse(line) catch e { fail Failure.bad_line(line_number, e.message()) }
-    if entry is some(found) {
-      state.apply(found, line_number) catch e { fail Failure.bad_line(line_number, e.message()) }
+    line = log.read_line(text) catch e { fail Failure.bad_line(line_number, e.message()) }
+    match line {
+      :entry(entry) => state.apply(entry, line_number) catch e {
+        fail Failure.bad_line(line_number, e.message())
+      }
+      :skipped => {}
+      :cut_off => warn_of_cut_line(line_number)
     }
   })
 

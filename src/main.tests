@@ -24,6 +24,14 @@ test "the log comes from a file or from standard input" with scenarios {
   })
 }
 
+test "a byte-order mark is dropped at the start of the log, and nowhere else" with scenarios {
+  with_tool(() => {
+    expect run_command("", input: "\u{feff}{small_log}") == run_command("small")
+    expect run_command("", input: "\n\u{feff}0 end\n").stderr
+      .starts_with("deopts: line 2: expected a time")
+  })
+}
+
 test "a bad line is refused by its number" with scenarios {
   with_tool(() => {
     expect run_command("", input: "# A comment\n\n0 compile 1\n") == CommandResult {
@@ -96,7 +104,8 @@ test "names in the log can't control the terminal" with scenarios {
 
     output = run_command(each("", "--histories"), input: input.replace("@", "\u{1b}")).stdout
     expect output.contains("copy of g\u{fffd}") and not output.contains("\u{1b}")
-    expect not run_command("", input: "0 install \u{1b}").stderr.contains("\u{1b}")
+    refusal = run_command("", input: "0 install \u{1b}\n")
+    expect refusal.exit_code == 1 and not refusal.stderr.contains("\u{1b}")
   })
 }
 
@@ -425,8 +434,8 @@ test "wherever a log is cut, only its whole lines count, and what's left out is 
   lines = untidy_lines(model.text(250, faults_from), edit rng)
 
   // The first line, the `end` and what follows it are each too rare to leave to chance.
-  index =
-    [0, lines.size - 2, lines.size - 1, rng.below(lines.size), rng.below(lines.size)][rng.below(5)]
+  places = [0, lines.size - 2, lines.size - 1, rng.below(lines.size), rng.below(lines.size)]
+  index = places[rng.below(places.size)]
   options = ["", "--rounds 2", "--histories", "-f f", "-f unknown"][rng.below(5)]
   with_tool(() => {
     for size in 0..=lines[index].size {

@@ -40,5 +40,9 @@ awk 'BEGIN { for (i = 0; i < 20000; i++) print 0, "compile", i, "f" i }' > wide
 expect_text code 141
 [ ! -s err ] || { echo "expected no message, but got: $(cat err)"; exit 1; }
 
+# Even that reader is told of a line that was left out.
+{ cat wide; printf '0 compile'; } | { "$PROGRAM" 2> err || true; } | head -1 > /dev/null
+expect_text err 'line 20001 has no line ending'
+
 expect_exit 0 "$PROGRAM" --help
 expect_text out usage
