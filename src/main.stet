@@ -42,6 +42,8 @@ fn for_each_line<E>(file: cli.FileOrDash?, handle: fn([u8]) fails E) {
 }
 
 fn warn_of_cut_line(number: Int) {
+  claim Log.line called
+
   Log.line("deopts: line {number} has no line ending and may be cut off, so it was left out")
 }
 
@@ -70,6 +72,20 @@ fn read_run(file: cli.FileOrDash?) -> Run {
   claim (fails Failure(_)) == (log.read_line failed _ or Replay.apply failed _)
   claim if fails Failure(failure) {
     failure is :bad_line(number, _) and number == log.read_line.calls.size
+  }
+
+  // A line that may be cut off never changes the run.
+  claim before Replay.apply(_, entry, _) {
+    last log.read_line(text) returned _ and (text.ends_with("\n") or entry.event is :end)
+  }
+
+  // A line that's left out gets a warning with its own number, and no other line does.
+  claim if succeeds {
+    after log.read_line(_) returned :cut_off { warn_of_cut_line returned _ }
+  }
+
+  claim before warn_of_cut_line(number) {
+    number == log.read_line.calls.size and last log.read_line(_) returned :cut_off
   }
 
   var state = Replay.new(), line_number = 0
