@@ -15,10 +15,6 @@
     A least time to settle would prevent that.
 - **Does all installed code count as fast?** We say yes, since the log has no tiers. So if a runtime
   logs its baseline code too, and gives up optimizing a function, that loop counts as settled.
-- **Should a log that was cut off be refused?** We accept a log with no `end`, or no final line
-  ending, so that a crashed run can be studied. But a last line that's cut inside a name or an id is
-  then read as it stands: `invalidate shape 12`, cut short, breaks `shape 1`. We could instead
-  refuse or skip a last line that has no ending.
 
 ## Rules that must always hold
 1. Breaking an assumption discards every live compilation that relied on it, even through copies of
@@ -28,10 +24,17 @@
 4. Each compilation's time is charged as waste at most once.
 5. A function is shown as fast exactly while it has installed code, and its history has no gaps.
 6. A log that contradicts itself is refused, with the line at fault, and gives no report. A log
-   that's well formed and doesn't contradict itself is accepted.
+   that's well formed and doesn't contradict itself is accepted, wherever it's cut. A last line
+   that's left out is no part of the log.
+7. A line that may be cut off never changes a report, and is never left out without a warning.
+8. The rule for a cut-off line changes nothing for a log that ends in a line ending.
 
 ## Other rules
 - Events with equal times happen in the order of their lines.
+- A UTF-8 byte-order mark at the start of the log is dropped. A part of one is a cut-off line.
+- A last `end` line with no LF is whole even if blanks or a CR follow it, and can still be refused
+  for contradicting the log. If its time is malformed or too large, it isn't whole, and is left out.
+- The warning about a line that's left out comes before the report, or before any other message.
 - Names are compared exactly, with case and inner blanks. An assumption and a stated reason are
   different triggers even if they're spelled alike.
 - A compilation's first discard or retirement stands. Later ones are accepted and change nothing.

@@ -68,6 +68,20 @@ middle of one is a fault.
 | `retire ID` | The code is dropped through no fault, as when a better version replaces it. |
 | `end` | The run ends. Without this line, it ends at the last event. |
 
+### A log that's cut off
+The log of a run that crashed, or is still going, may stop in the middle of a line. So a last line
+that doesn't end in LF is left out, with its time, whether or not it looks whole. That includes one
+that's cut between its CR and its LF, or inside a UTF-8 character. The output and the exit code are
+those of the log without that line, and standard error gets:
+
+    deopts: line 7 has no line ending and may be cut off, so it was left out
+
+**A log that's written by hand therefore needs a line ending after its last event.**
+
+Three kinds of last line are read as usual, with no warning: a whole `end` line (a time and `end`),
+a blank line or a comment, and a line with a CR in its middle, which is refused. A fault on an
+earlier line is also refused with no warning.
+
 ## What the report means
 - A compilation is **live** from `compile` until it's discarded or retired. A function is **fast**
   while it has live, installed code, and otherwise **slow**.
@@ -96,8 +110,12 @@ src/replay_rules.stet and src/loop_rules.stet have the main definitions.
   effect at its own line's time, and once code is discarded or retired, no line changes its fate.
   The breaks are counted right, and so are those that discarded nothing.
 - *Faulty logs.* An event is refused if it contradicts the earlier ones, and for no other reason.
-  Every event is applied, up to the first line that's malformed or refused. That line's number is
-  the one that's blamed, no report is printed, and the exit code is 1.
+  Apart from a last line that's left out, every event is applied, up to the first line that's
+  malformed or refused. That line's number is the one that's blamed, no report is printed, and the
+  exit code is 1.
+- *Cut-off logs.* A line with no LF is never applied unless it reads as `end`, and is never refused
+  except for a CR in its middle. A line with an LF is never left out. A line that's left out gets a
+  warning, and no other line does.
 - *Histories.* Each compiled function has one history, with all its compilations. Its stretches run
   from its first `compile` to the end of the log with no gaps or overlaps, and are fast exactly
   while it has live, installed code.
@@ -109,10 +127,10 @@ src/replay_rules.stet and src/loop_rules.stet have the main definitions.
   stopped or is still going, are as described above.
 
 **Only tested**
-- Splitting the input into lines, and reading a line: which lines are malformed, and which event a
-  good one gives.
-- The function that's named in "made in its copy of", and the wording of a refusal.
-- That a sound log gets a report, and that nothing panics on the way.
+- Splitting the input into lines with their endings, and reading a line: which lines are blank,
+  comments or malformed, and which event a good one gives.
+- The function that's named in "made in its copy of", and the wording of a refusal or a warning.
+- That a sound log gets a report wherever it's cut, and that nothing panics on the way.
 - That the command hands each step the last one's result and the right options.
 - That a long name is stored once, however many compilations depend on it.
 - All of the reports' text: the totals and columns that are added up for it, which section a loop is
@@ -120,7 +138,7 @@ src/replay_rules.stet and src/loop_rules.stet have the main definitions.
 
 For those, the whole command is run on random logs, and every byte of the summary, the histories or
 the refusal is compared with a plain model's. There are also fixed examples, generated lines,
-damaged logs, and large logs through the built program.
+damaged logs, random logs cut at each byte of a line, and large logs through the built program.
 
 **Checked at run time:** that a compilation starts before it's installed or ends, and arithmetic and
 indexes wherever they aren't proved.
