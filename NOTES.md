@@ -1,20 +1,7 @@
 # Notes
 
 ## Open questions
-- **What does the maintainers' log look like?** SPEC.md names its contents but no format, so this
-  program defines one (see README.md). A real runtime's log needs converting to it.
-- **Is the time of every discarded compilation wasted, even if its code ran for an hour?** We say
-  yes, in full, since the log doesn't tell how much the code saved. Retired code is never waste.
-- **When is something a loop, and when has it settled?** SPEC.md gives no numbers. We take three
-  rounds as a loop. It has settled if the function then stayed fast for more than twice the longest
-  time between two rounds. That has some odd results:
-  - A function that has recovered, but not yet for that long, is listed under "never settle".
-  - One long early gap sets the pace. With discards at 0 s, 600 s and 600.001 s, the loop is "still
-    going" after 1,100 s of fast code. The latest or the median gap could be used instead.
-  - If all the rounds have the same time, as with a coarse clock, one fast microsecond settles them.
-    A least time to settle would prevent that.
-- **Does all installed code count as fast?** We say yes, since the log has no tiers. So if a runtime
-  logs its baseline code too, and gives up optimizing a function, that loop counts as settled.
+None.
 
 ## Rules that must always hold
 1. Breaking an assumption discards every live compilation that relied on it, even through copies of
@@ -38,6 +25,7 @@
 - Names are compared exactly, with case and inner blanks. An assumption and a stated reason are
   different triggers even if they're spelled alike.
 - A compilation's first discard or retirement stands. Later ones are accepted and change nothing.
+- Retired code is never waste.
 - Code that's discarded before its `install` never runs.
 - An assumption can be made again after it breaks. Breaking one that nobody relies on is allowed,
   and is counted in the report, since it may be a misspelling.

@@ -51,6 +51,10 @@ unknown function or a file that can't be read, and 3 if the report couldn't be w
 report's reader stops early, as `head` does, it ends quietly with 141.
 
 ## The log
+The format is this program's own, so a runtime's log needs converting to it. All installed code
+counts as fast, so **a log must leave out baseline compilations.** With them, a function that the
+runtime gave up optimizing would look fast, and its loop would count as settled.
+
 Each line is a time in whole microseconds, which never goes back, and then an event. An id is any
 word that hasn't been introduced before. A name takes the rest of the line, so it may hold spaces.
 Blank lines and lines that begin with `#` are skipped. Lines end in LF or CR LF, and a CR in the
@@ -88,12 +92,20 @@ earlier line is also refused with no warning.
 - A **trigger** is a broken assumption or a `discard` line's reason. Its *times* are the log lines on
   which it discarded something.
 - **Waste** is the time from `compile` to `install` of each discarded compilation, or to its discard
-  if it was never installed. A loop's waste is a part of its trigger's.
+  if it was never installed. All of it counts, however long the code ran. A loop's waste is a part
+  of its trigger's.
 - A **loop** is one function being discarded for one trigger in three or more **rounds**. Each round
   discards code that was started after the previous round's first discard.
 - A loop has **settled** if, after its last discard, the function stayed fast for more than twice
   the longest time between two rounds. Otherwise it's *still going*, or it *stopped* if the log goes
   on for longer than that.
+
+That rule for settling has three limits:
+- *A late recovery.* A function that has recovered, but not yet for that long, is listed under
+  "never settle".
+- *One long early gap* sets the pace. With discards at 0 s, 600 s and 600.001 s, the loop is "still
+  going" after 1,100 s of fast code.
+- *A coarse clock.* If all the rounds have the same time, one fast microsecond settles the loop.
 
 ## What's proved, and what's tested
 The proofs start at the events that were read from the log's lines, and stop at the histories,
