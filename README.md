@@ -125,8 +125,8 @@ src/replay_rules.stet and src/loop_rules.stet have the main definitions.
   Apart from a last line that's left out, every event is applied, up to the first line that's
   malformed or refused. That line's number is the one that's blamed, no report is printed, and the
   exit code is 1.
-- *Cut-off logs.* A line with no LF is never applied unless it reads as `end`, and is never refused
-  except for a CR in its middle. A line with an LF is never left out. A line that's left out gets a
+- *Cut-off logs.* Unless it reads as `end`, a line with no LF is never applied, and is refused only
+  for a CR in its middle. A line with an LF is never left out. A line that's left out gets a
   warning, and no other line does.
 - *Histories.* Each compiled function has one history, with all its compilations. Its stretches run
   from its first `compile` to the end of the log with no gaps or overlaps, and are fast exactly
