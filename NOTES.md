@@ -15,6 +15,9 @@ None.
    that's left out is no part of the log.
 7. A line that may be cut off never changes a report, and is never left out without a warning.
 8. The rule for a cut-off line changes nothing for a log that ends in a line ending.
+9. Every slow moment of every function is charged to exactly one cause, and no fast moment to any,
+   so the charges add up exactly to the histories' slow time.
+10. A route names only copies that the log really made, each inside the one before.
 
 ## Other rules
 - Events with equal times happen in the order of their lines.
@@ -43,5 +46,13 @@ None.
 - In a history, a row whose id has more than 200 bytes isn't lined up with the others.
 - Other triggers in between don't split a loop. A function has at most one loop for each trigger.
 - A compilation that's unfinished when the log ends counts as compiling time, and not as waste.
-- In the report, loops go by their waste, most first. Rows that tie go by their first compilation,
+- In the summary, loops go by their waste, most first. Rows that tie go by their first compilation,
   and loops that tie go by their trigger's first, and then by their own.
+- If one line discards several versions of a function, the slow time that follows counts once.
+- A route is as it stood at the break. What's logged later for unfinished code doesn't change it.
+- A route goes through a copy even if its original was retired or discarded before the break.
+- A function that's copied into itself is named again in the route, as in `f > f`.
+- `--trigger` names every NAME that discarded nothing, once each, on lines of their own. A NAME
+  that's asked for twice is reported twice.
+- Counts have commas, as in `and 4,997 more`. Line numbers don't.
+- `--top` doesn't shorten a route, or a loop's "made in its copy of".
