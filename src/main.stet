@@ -10,15 +10,19 @@ import ./loops { RoundCount }
 import ./replay { Replay }
 import ./run { Run }
 import ./summary_report
+import ./wording { Top }
 
 // Reads a runtime's compiler log, and finds the assumptions that keep getting fast code thrown
 // away. Reads standard input if LOG is missing or is -.
 data Options {
   file: cli.FileOrDash?,
   rounds: RoundCount = 3,  // how many rounds of compiling and discarding make a loop
+  top: Top? = none,        // show only the first N entries of each table and each list of loops
   functions: List<Text>,   // print this function's full history instead
   histories: Bool,         // print every function's full history instead
-} where not histories or functions.is_empty(), "use --function or --histories, but not both"
+}
+  where not histories or functions.is_empty(), "use --function or --histories, but not both",
+    top is none or (not histories and functions.is_empty()), "--top can't shorten a history"
 
 Options is cli.Cli { file as "LOG", functions as "-f --function NAME" }
 
@@ -114,7 +118,7 @@ fn report(run: Run, options: Options) -> Text {
   if options.histories {
     histories.map(each => history_report.render(each, run.end)).join("\n")
   } else if options.functions.is_empty() {
-    summary_report.render(run, histories, options.rounds)
+    summary_report.render(run, histories, options.rounds, options.top)
   } else {
     options.functions
       .map(name => history_report.render(history_of(name, histories), run.end))

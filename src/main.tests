@@ -93,6 +93,51 @@ test "--rounds sets what counts as a loop" with scenarios {
   })
 }
 
+test "--top shortens each table and list of the summary, and no total" with scenarios {
+  stdout = """
+    The log covers 2,000.000 ms, with 14 compilations of 4 functions.
+    It has 7 invalidations, of which 1 discarded nothing.
+    Compiling took 588.000 ms, of which 522.000 ms was wasted in 10 discards.
+
+    Loops that never settle: 2, wasting 395.000 ms
+      Page.render
+        broken assumption: TAX_TABLE is constant
+        made in its copy of Tax.rate
+        273.000 ms wasted in 3 rounds, with discards from 500.000 to 1,500.000 ms
+        still going: the last discard is 500.000 ms before the log ends
+      and 1 more
+
+    Loops that settled: 1, wasting 36.000 ms
+      Router.match
+        broken assumption: no routes are added
+        36.000 ms wasted in 3 rounds, with discards from 240.000 to 350.000 ms
+
+    Discards by trigger, most waste first
+      wasted ms  times  discards  functions  trigger
+        395.000      3         6          2  broken assumption: TAX_TABLE is constant
+      and 2 more
+
+    Functions, longest slow first (# fast, . slow, + both)
+      slow ms  fast ms  compiled  timeline                            function
+      914.000  986.000         4  | ..+####...+####...+####...+##+.|  Page.render
+      and 3 more
+
+    """
+  with_tool(() => {
+    expect run_command("--top 1", input: shop_log) == CommandResult { stdout }
+    expect run_command("--top {each(4, Int.max_value())}", input: shop_log)
+      == run_command("", input: shop_log)
+  })
+}
+
+test "--top takes a whole number from 1, and no history" with scenarios {
+  options = each("0", "-1", "1.5", "all", "", "1 --histories", "1 -f f")
+  with_tool(() => {
+    outcome = run_command("small --top {options}")
+    expect outcome.exit_code == 2 and outcome.stdout == "" and outcome.stderr.contains("--top")
+  })
+}
+
 test "names in the log can't control the terminal" with scenarios {
   with_tool(() => {
     var input = ""
@@ -137,10 +182,13 @@ fn compare_reports_on_random_log(seed: u64) -> Text {
   min_rounds = 2 + rng.below(2)
   summary = expected.summary(min_rounds)
   histories = expected.histories()
+  short = Report { ..expected, top: 1 + rng.below(3) }
   with_tool(() => {
     options = if min_rounds == 3 { "" } else { "--rounds {min_rounds}" }
     expect run_command(options, input: input) == CommandResult { stdout: summary }
     expect run_command("--histories", input: input) == CommandResult { stdout: histories }
+    expect run_command("{options} --top {short.top}", input: input)
+      == CommandResult { stdout: short.summary(min_rounds) }
   })
 
   summary + histories

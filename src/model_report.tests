@@ -3,7 +3,7 @@
 import ./model { Model, Version, round_times, waste_of }
 import ./run { Trigger }
 
-pub data Report { model: Model, tick: Int }
+pub data Report { model: Model, tick: Int, top: Int = Int.max_value() }
 
 // One entry of a list in the report, and the number that it's ranked by.
 data Ranked<T> { weight: Int, item: T }
@@ -40,6 +40,16 @@ fn grid(sides: Str, rows: [List<Text>]) -> Text {
   }
 
   text
+}
+
+fn Report.first<T: Copy>(self, entries: [T]) -> List<T> { copy entries[..min(entries.size, @top)] }
+
+fn Report.more(self, entries: Int) -> Text {
+  if entries > @top { "  and {entries - @top} more\n" } else { "" }
+}
+
+fn Report.top_grid(self, sides: Str, headings: List<Text>, rows: [List<Text>]) -> Text {
+  grid(sides, [headings] + @first(rows)) + @more(rows.size)
 }
 
 fn trigger_text(trigger: Trigger) -> Text {
@@ -140,7 +150,8 @@ fn Report.loops_section(self, min_rounds: Int, has_settled: Bool) -> Text? {
   }
 
   if entries.is_empty() { return none }
-  "{entries.size}, wasting {@ms(entries.sum(each => each.weight))} ms\n{ranked(entries).join("")}"
+  shown = @first(ranked(entries)).join("") + @more(entries.size)
+  "{entries.size}, wasting {@ms(entries.sum(each => each.weight))} ms\n{shown}"
 }
 
 fn Report.triggers_table(self) -> Text {
@@ -159,7 +170,7 @@ fn Report.triggers_table(self) -> Text {
   })
 
   headings: List<Text> = ["wasted ms", "times", "discards", "functions", "trigger"]
-  grid("rrrrl", [headings] + ranked(rows))
+  @top_grid("rrrrl", headings, ranked(rows))
 }
 
 fn Report.functions_table(self) -> Text {
@@ -173,7 +184,7 @@ fn Report.functions_table(self) -> Text {
   })
 
   headings: List<Text> = ["slow ms", "fast ms", "compiled", "timeline", "function"]
-  grid("rrrll", [headings] + ranked(rows))
+  @top_grid("rrrll", headings, ranked(rows))
 }
 
 // Each tick is cut into 32 slivers, so that every cell has a whole number of them.

@@ -3,11 +3,11 @@ import ./history { History, Speed, are_histories_of }
 import ./loops { Loop, RoundCount }
 import ./run { Run }
 import ./waste { Group, total_waste }
-import ./wording { count, describe, millis, safe, table_of }
+import ./wording { Top, count, describe, millis, safe, shortened, top_table }
 
 const timeline_width = 32
 
-pub fn render(run: Run, histories: [History], min_rounds: RoundCount) -> Text {
+pub fn render(run: Run, histories: [History], min_rounds: RoundCount, top: Top? = none) -> Text {
   proved require are_histories_of(histories, run)
 
   if histories.is_empty() { return "The log has no compilations.\n" }
@@ -19,14 +19,14 @@ pub fn render(run: Run, histories: [History], min_rounds: RoundCount) -> Text {
 
   var sections: List<Text> = [
     overview(run, histories, groups),
-    loops_section("Loops that never settle", unsettled, run),
+    loops_section("Loops that never settle", unsettled, run, top),
   ]
   if not settled.is_empty() {
-    sections.push(loops_section("Loops that settled", settled, run))
+    sections.push(loops_section("Loops that settled", settled, run, top))
   }
 
-  if not groups.is_empty() { sections.push(triggers_section(groups)) }
-  sections.push(functions_section(run, histories))
+  if not groups.is_empty() { sections.push(triggers_section(groups, top)) }
+  sections.push(functions_section(run, histories, top))
   sections.join("\n")
 }
 
@@ -44,12 +44,13 @@ fn overview(run: Run, histories: [History], groups: [Group]) -> Text {
     """
 }
 
-fn loops_section(title: Str, found: [Loop], run: Run) -> Text {
+fn loops_section(title: Str, found: [Loop], run: Run, top: Top?) -> Text {
   if found.is_empty() { return "{title}: none\n" }
 
   wasted = found.sum(each => total_waste(each.discards))
-  entries = found.sorted_by(each => -total_waste(each.discards)).map(each => loop_entry(each, run))
-  "{title}: {found.size.with_commas()}, wasting {millis(wasted)} ms\n{entries.join("")}"
+  ranked = found.sorted_by(each => -total_waste(each.discards))
+  entries = shortened(ranked, top, shown => shown.map(each => loop_entry(each, run)).join(""))
+  "{title}: {found.size.with_commas()}, wasting {millis(wasted)} ms\n{entries}"
 }
 
 fn loop_entry(found: Loop, run: Run) -> Text {
@@ -75,8 +76,8 @@ fn loop_entry(found: Loop, run: Run) -> Text {
   "  {safe(found.function)}\n{lines.map(line => "    {line}\n").join("")}"
 }
 
-fn triggers_section(groups: [Group]) -> Text {
-  "Discards by trigger, most waste first\n" + table_of(
+fn triggers_section(groups: [Group], top: Top?) -> Text {
+  "Discards by trigger, most waste first\n" + top_table(
     [
       ("wasted ms", :right),
       ("times", :right),
@@ -84,7 +85,9 @@ fn triggers_section(groups: [Group]) -> Text {
       ("functions", :right),
       ("trigger", :left),
     ],
-    groups.sorted_by(group => -total_waste(group.discards)).map(trigger_row),
+    groups.sorted_by(group => -total_waste(group.discards)),
+    top,
+    trigger_row,
   )
 }
 
@@ -98,10 +101,9 @@ fn trigger_row(group: Group) -> List<Text> {
   ]
 }
 
-fn functions_section(run: Run, histories: [History]) -> Text {
-  var rows = histories.map(history => (history.time_spent(:slow), function_row(run, history)))
-  rows.sort_by(((slow_time, _)) => -slow_time)
-  "Functions, longest slow first (# fast, . slow, + both)\n" + table_of(
+fn functions_section(run: Run, histories: [History], top: Top?) -> Text {
+  slow_times = histories.map(history => history.time_spent(:slow))
+  "Functions, longest slow first (# fast, . slow, + both)\n" + top_table(
     [
       ("slow ms", :right),
       ("fast ms", :right),
@@ -109,7 +111,9 @@ fn functions_section(run: Run, histories: [History]) -> Text {
       ("timeline", :left),
       ("function", :left),
     ],
-    rows.map(((_, row)) => row),
+    List.filled_by(histories.size, index => index).sorted_by(index => -slow_times[index]),
+    top,
+    index => function_row(run, histories[index]),
   )
 }
 
