@@ -2,6 +2,7 @@
 // program: it gives each copy its own list of assumptions, and looks at time a microsecond at a
 // time.
 import random
+import ./charges
 import ./history
 import ./log
 import ./loops
@@ -223,6 +224,18 @@ pub fn Model.is_fast(self, function: Str, at: Int) -> Bool {
   )
 }
 
+// A version that was ended by the function's latest such line, up to that time.
+pub fn Model.last_ended(self, function: Str, at: Int) -> Version? {
+  copy @versions
+    .filter(each => each.function == function and each.ended is some(ended) and ended <= at)
+    .max_by(each => each.end_line)
+}
+
+fn Model.cause(self, function: Str, at: Int) -> charges.Cause {
+  version = @last_ended(function, at) else return :warm_up
+  if version.trigger is some(trigger) { :discard(trigger, version.end_line) } else { :retirement }
+}
+
 pub fn waste_of(versions: [Version]) -> Int {
   versions.sum(
     each => (each.installed else each.ended else panic("it was discarded")) - each.started
@@ -253,6 +266,7 @@ fn Model.findings(self, min_rounds: Int) -> List<Text> {
     first = @versions.first_where(each => each.function == function) else continue
     for at in first.started..@now {
       found.push("{function} at {at} fast {@is_fast(function, at)}")
+      if not @is_fast(function, at) { found.push("{function} at {at} for {@cause(function, at)}") }
     }
   }
 
@@ -291,6 +305,10 @@ fn findings_of(run: Run, min_rounds: loops.RoundCount) -> List<Text> {
         found.push("{each.function} at {at} fast {stretch.speed == :fast}")
       }
     }
+  }
+
+  for charge in charges.find(histories) {
+    for at in charge.from..charge.to { found.push("{charge.function} at {at} for {charge.cause}") }
   }
 
   groups = waste.groups_by_trigger(run)
