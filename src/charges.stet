@@ -9,6 +9,13 @@ pub type Cause = warm_up | retirement | discard(Trigger, line: Int)
 // A part of a slow stretch that has one cause. It includes `from`, and stops just before `to`.
 pub data Charge { function: Name, from: Micros, to: Micros, cause: Cause } where from < to
 
+pub fn Charge.trigger(self) -> Trigger? {
+  if @cause is :discard(trigger, _) { trigger } else { none }
+}
+
+// Slow time, by the kind of its cause.
+pub data Split { warm_up: i128, retirements: i128, discards: i128 }
+
 data Ending { mark: Mark, cause: Cause }
 
 // Returns each function's charges in turn.
@@ -17,6 +24,14 @@ pub fn find(histories: [History]) -> List<Charge> { histories.flat_map(charges_o
 // Functions are slow side by side, so their total may not fit in an Int.
 pub fn total_time(charges: [Charge]) -> i128 {
   charges.sum(charge => i128(charge.to - charge.from))
+}
+
+pub fn split(charges: [Charge]) -> Split {
+  Split {
+    warm_up: total_time(charges.filter(charge => charge.cause is :warm_up)),
+    retirements: total_time(charges.filter(charge => charge.cause is :retirement)),
+    discards: total_time(charges.filter(charge => charge.cause is :discard(_, _))),
+  }
 }
 
 fn charges_of(history: History) -> List<Charge> {

@@ -3,6 +3,7 @@ import cli
 import io
 import streams
 import system
+import ./culprits_report
 import ./history { History }
 import ./history_report
 import ./log
@@ -18,10 +19,12 @@ data Options {
   file: cli.FileOrDash?,
   rounds: RoundCount = 3,  // how many rounds of compiling and discarding make a loop
   top: Top? = none,        // show only the first N entries of each table and each list of loops
+  culprits: Bool = false,  // rank the triggers by the slow running that they cause instead
   functions: List<Text>,   // print this function's full history instead
   histories: Bool,         // print every function's full history instead
 }
   where not histories or functions.is_empty(), "use --function or --histories, but not both",
+    not culprits or (not histories and functions.is_empty()), "use --culprits with no other report",
     top is none or (not histories and functions.is_empty()), "--top can't shorten a history"
 
 Options is cli.Cli { file as "LOG", functions as "-f --function NAME" }
@@ -117,6 +120,8 @@ fn report(run: Run, options: Options) -> Text {
   histories = history.histories(run)
   if options.histories {
     histories.map(each => history_report.render(each, run.end)).join("\n")
+  } else if options.culprits {
+    culprits_report.render(run, histories, options.rounds, options.top)
   } else if options.functions.is_empty() {
     summary_report.render(run, histories, options.rounds, options.top)
   } else {

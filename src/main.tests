@@ -225,7 +225,7 @@ test "a log with faults is refused at the first, whichever report was asked for"
       else panic("the last line is faulty"))
   stderr = "deopts: line {index + 1}: {model.lines[index].fault else ""}\n"
   with_tool(() => {
-    for options in ["", "--histories", "-f f", "-f unknown"] {
+    for options in ["", "--histories", "-f f", "-f unknown", "--culprits"] {
       expect run_command(options, input: model.text(1, from))
         == CommandResult { exit_code: 1, stderr }
     }
@@ -484,7 +484,7 @@ test "wherever a log is cut, only its whole lines count, and what's left out is 
   // The first line, the `end` and what follows it are each too rare to leave to chance.
   places = [0, lines.size - 2, lines.size - 1, rng.below(lines.size), rng.below(lines.size)]
   index = places[rng.below(places.size)]
-  options = ["", "--rounds 2", "--histories", "-f f", "-f unknown"][rng.below(5)]
+  options = ["", "--rounds 2", "--histories", "-f f", "-f unknown", "--culprits"][rng.below(6)]
   with_tool(() => {
     for size in 0..=lines[index].size {
       input = concat([lines[..index].join("").bytes, lines[index].bytes[..size]])
@@ -494,4 +494,120 @@ test "wherever a log is cut, only its whole lines count, and what's left out is 
       if is_sound { expect outcome.exit_code != 1 }
     }
   })
+}
+
+test "--culprits ranks the example's triggers by their slow time" with scenarios {
+  stdout = """
+    Functions were slow for 1,339.000 ms in all.
+    Of that, 146.000 ms was warm-up, 0.000 ms followed retirements and 1,193.000 ms followed discards.
+
+    Culprits, most slow time first
+        slow ms  wasted ms  times  functions  unsettled  trigger
+      1,027.000    395.000      3          2          2  broken assumption: TAX_TABLE is constant
+        100.000     91.000      1          1          0  stated reason: code cache is full
+         66.000     36.000      3          1          0  broken assumption: no routes are added
+
+    """
+  with_tool(() => {
+    expect run_command("--culprits", input: shop_log) == CommandResult { stdout }
+  })
+}
+
+test "a culprit is charged only until the function's next ending" with scenarios {
+  input = """
+    0 compile 1 parse
+    0 assume 1 shape A
+    50000 install 1
+    60000 compile 2 parse
+    70000 install 2
+    100000 invalidate shape A
+    200000 retire 2
+    210000 compile 3 parse
+    230000 discard 3 out of memory
+    240000 discard 2 too late
+    250000 compile 4 parse
+    260000 install 4
+    300000 compile 5 hash
+    301000 install 5
+    301000 discard 5 bad guard
+    1000000 end
+
+    """
+  stdout = """
+    Functions were slow for 810.000 ms in all.
+    Of that, 51.000 ms was warm-up, 30.000 ms followed retirements and 729.000 ms followed discards.
+
+    Culprits, most slow time first
+      slow ms  wasted ms  times  functions  unsettled  trigger
+      699.000      1.000      1          1          0  stated reason: bad guard
+       30.000     20.000      1          1          0  stated reason: out of memory
+        0.000     50.000      1          1          0  broken assumption: shape A
+
+    """
+  with_tool(() => {
+    expect run_command("--culprits", input: input) == CommandResult { stdout }
+  })
+}
+
+const retired_log =
+  "0 compile 1 f\n0 assume 1 shape 1\n5000 install 1\n" + "8000 retire 1\n9000 invalidate shape 1\n"
+
+test "a log with no discards has no culprits" with scenarios {
+  stdout = """
+    Functions were slow for 6.000 ms in all.
+    Of that, 5.000 ms was warm-up, 1.000 ms followed retirements and 0.000 ms followed discards.
+
+    Culprits: none
+
+    """
+  with_tool(() => {
+    expect run_command("--culprits", input: "{retired_log}20000 inval")
+      == CommandResult { stdout, stderr: cut_warning(6) }
+    expect run_command("--culprits", input: "0 invalidate a\n")
+      == CommandResult { stdout: "The log has no compilations.\n" }
+  })
+}
+
+test "culprits that tie go by their waste, and then by their earliest compilation" with scenarios {
+  input = "0 compile 1 f\n1 compile 2 g\n1 compile 3 h\n1 compile 4 i\n2 install 1\n3 install 2\n"
+    + "4 install 3\n4 discard 2 second\n4 discard 1 first\n4 discard 3 wasteful\n9 end\n"
+  with_tool(() => {
+    rows = run_command("--culprits", input: input).stdout
+      .lines()[5..]
+      .map(row => copy row.cut_last(' ').1 else "")
+    expect rows == ["wasteful", "first", "second"]
+  })
+}
+
+test "no two reports can be asked for together" with scenarios {
+  reports: List<Text> = ["--culprits", "-f f", "--histories"]
+  with_tool(() => {
+    for index, report in reports {
+      for other in reports[..index] {
+        outcome = run_command("{report} {other}", input: "0 compile 1 f\n1 discard 1 x\n")
+        expect outcome.exit_code == 2 and outcome.stdout == ""
+      }
+    }
+  })
+}
+
+// Returns the reports that both gave.
+fn compare_costs_on_random_log(seed: u64) -> Text {
+  var rng = random.new(seed)
+  model = Model.random(edit rng)
+  top = if rng.below(2) == 0 { 1 + rng.below(3) } else { Int.max_value() }
+  expected = Report { model, tick: [1, 250, 123_456_789][rng.below(3)], top }
+  input = model.text(expected.tick)
+  min_rounds = 2 + rng.below(2)
+  options = "--rounds {min_rounds}" + if top == Int.max_value() { "" } else { " --top {top}" }
+  culprits = expected.culprits(min_rounds)
+  with_tool(() => {
+    expect run_command("--culprits {options}", input: input) == CommandResult { stdout: culprits }
+  })
+
+  culprits
+}
+
+test "every byte about the culprits is as the model has it" (seed: u64) with scenarios {
+  _ = compare_costs_on_random_log(seed)
 }

@@ -204,6 +204,77 @@ fn timeline(speeds: [u8]) -> Text {
   "{text}|"
 }
 
+// For each slow tick of each function, the version whose ending is charged, or none in warm-up.
+fn Report.slow_ticks(self) -> List<Version?> {
+  var ticks = List<Version?>()
+  for function in @functions() {
+    for index, speed in @speeds(function) {
+      if speed == '.' { ticks.push(@model.last_ended(function, @start() + index)) }
+    }
+  }
+
+  ticks
+}
+
+// The cells of a row about some discarded versions, and what it's ranked by.
+data CostRow { slow: Int, versions: List<Version>, cells: List<Text> }
+
+fn worst_first(rows: [CostRow]) -> List<List<Text>> {
+  rows
+    .sorted_by(
+      row => (
+        -row.slow,
+        -waste_of(row.versions),
+        row.versions.map(each => each.start_line).min() else 0,
+      )
+    )
+    .map(row => row.cells)
+}
+
+// Returns none if one function's discards for one trigger aren't a loop.
+fn Report.loop_outcome(self, own: [Version], min_rounds: Int) -> Str? {
+  rounds = round_times(own)
+  if rounds.size < min_rounds { return none }
+  @model.outcome(own[0].function, rounds, try own.filter_map(each => each.ended).max())
+}
+
+pub fn Report.culprits(self, min_rounds: Int) -> Text {
+  if @model.versions.is_empty() { return "The log has no compilations.\n" }
+
+  ticks = @slow_ticks()
+  warm_up = @ms(ticks.count(tick => tick is none))
+  retired = @ms(ticks.count(tick => tick is some(version) and version.trigger is none))
+  discarded = @ms(ticks.count(tick => tick is some(version) and version.trigger is not none))
+  var text =
+    "Functions were slow for {@ms(ticks.size)} ms in all.\nOf that, {warm_up} ms was warm-up, "
+  text.add("{retired} ms followed retirements and {discarded} ms followed discards.\n\n")
+  if @triggers().is_empty() { return "{text}Culprits: none\n" }
+
+  rows = @triggers().map(trigger => {
+    versions = @model.versions.filter(each => each.trigger == trigger)
+    slow = ticks.count(tick => tick is some(version) and version.trigger == trigger)
+    times = distinct(versions.map(each => each.end_line)).size
+    functions = distinct(versions.map(each => each.function))
+    unsettled = functions.count(function => {
+      own = versions.filter(each => each.function == function)
+      @loop_outcome(own, min_rounds) is some(outcome) and outcome != "settled"
+    })
+
+    cells: List<Text> = [
+      @ms(slow),
+      @ms(waste_of(versions)),
+      "{times}",
+      "{functions.size}",
+      "{unsettled}",
+      trigger_text(trigger),
+    ]
+    CostRow { slow, versions, cells }
+  })
+
+  headings: List<Text> = ["slow ms", "wasted ms", "times", "functions", "unsettled", "trigger"]
+  "{text}Culprits, most slow time first\n{@top_grid("rrrrrl", headings, worst_first(rows))}"
+}
+
 pub fn Report.histories(self) -> Text {
   @functions()
     .map(name => "History of {name}\n{@stretches_table(name)}\n{@compilations_table(name)}")

@@ -2,15 +2,15 @@
 import ./history { History, Speed, are_histories_of }
 import ./loops { Loop, RoundCount }
 import ./run { Run }
-import ./waste { Group, total_waste }
-import ./wording { Top, count, describe, millis, safe, shortened, top_table }
+import ./waste { Group, count_functions, count_lines, total_waste }
+import ./wording { Top, count, describe, millis, no_compilations, safe, shortened, top_table }
 
 const timeline_width = 32
 
 pub fn render(run: Run, histories: [History], min_rounds: RoundCount, top: Top? = none) -> Text {
   proved require are_histories_of(histories, run)
 
-  if histories.is_empty() { return "The log has no compilations.\n" }
+  if histories.is_empty() { return no_compilations }
 
   groups = waste.groups_by_trigger(run)
   found = loops.find(run, groups, histories, min_rounds)
@@ -94,9 +94,9 @@ fn triggers_section(groups: [Group], top: Top?) -> Text {
 fn trigger_row(group: Group) -> List<Text> {
   [
     millis(total_waste(group.discards)),
-    Set.of(group.discards.map(discard => discard.discarded.line)).size.with_commas(),
+    count_lines(group.discards).with_commas(),
     group.discards.size.with_commas(),
-    Set.of(group.discards.map(discard => discard.function)).size.with_commas(),
+    count_functions(group.discards).with_commas(),
     describe(group.trigger),
   ]
 }

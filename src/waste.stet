@@ -104,3 +104,11 @@ pub fn total_waste(discards: [Discard]) -> i128 {
 
   discards.sum(discard => i128(discard.waste))
 }
+
+pub fn count_lines(discards: [Discard]) -> Size {
+  Set.of(discards.map(discard => discard.discarded.line)).size
+}
+
+pub fn count_functions(discards: [Discard]) -> Size {
+  Set.of(discards.map(discard => discard.function)).size
+}

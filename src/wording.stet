@@ -3,6 +3,8 @@ import printf
 import unicode { Align }
 import ./run { Trigger }
 
+pub const no_compilations = "The log has no compilations.\n"
+
 // Writes microseconds exactly, as milliseconds. A sum of times may not fit in an Int.
 pub fn millis(micros: i128) -> Text {
   "{"{micros / 1000}".with_commas()}.{Int(micros % 1000).zero_pad(3)}"
