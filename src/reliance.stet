@@ -4,10 +4,13 @@
 // only once, so all the breaks in a log together follow each link at most once.
 part proofs/reliance
 
-import ./run { Name }
-
-// A compilation that relies on an assumption, and the function whose code made that assumption.
-pub data Reliance { compilation: Size, made_in: Name }
+// A compilation that relies on an assumption, and where that was made.
+pub data Reliance {
+  compilation: Size,
+  origin: Size,           // the compilation that made it
+  made_in: Size? = none,  // the origin's copy of source that made it, if any
+  distance: Size = 0,     // how many compiled copies away the origin is
+}
 
 // A compilation is stale once an assumption that it relied on has broken.
 data Node { copiers: List<Size> = [], is_stale: Bool = false }
@@ -155,6 +158,9 @@ pub fn Graph.add_copy(edit self, original: Size, copier: Size) {
 }
 
 // Returns the compilations that this makes stale. The assumption may then be made again.
+//
+// The search goes breadth first, so each is reached through the fewest copies, and of those from
+// the earliest `assume` line.
 pub fn Graph.invalidate(edit self, assumption: Str) -> List<Reliance> {
   claim @size() == old @size() and @has_same_copies(old self)
   claim every index: Int {
@@ -220,8 +226,9 @@ pub fn Graph.invalidate(edit self, assumption: Str) -> List<Reliance> {
     proof reliance_is_copied(before, reliance.compilation, assumption)
     @nodes[reliance.compilation].is_stale = true
     reached.append(@nodes[reliance.compilation].copiers.map(copier => Reliance {
+      ..reliance,
       compilation: copier,
-      made_in: reliance.made_in,
+      distance: reliance.distance + 1,
     }))
 
     affected.push(reliance)

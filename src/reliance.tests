@@ -1,11 +1,9 @@
-import ./run { name_of }
-
 // Each pair in `copies` is an original and its copier.
 fn graph_of(size: Int, assumptions: [(Size, Str)], copies: [(Size, Size)] = []) -> Graph {
   var graph = Graph.new()
   for _ in 0..size { graph.add_compilation() }
   for (compilation, assumption) in assumptions {
-    graph.add_assumption(assumption, Reliance { compilation, made_in: name_of("f{compilation}") })
+    graph.add_assumption(assumption, Reliance { compilation, origin: compilation })
   }
 
   for (original, copier) in copies { graph.add_copy(original, copier) }
@@ -13,7 +11,7 @@ fn graph_of(size: Int, assumptions: [(Size, Str)], copies: [(Size, Size)] = []) 
 }
 
 fn Graph.affected_by(edit self, assumption: Str) -> Text {
-  @invalidate(assumption).map(each => "{each.compilation} by {each.made_in}").join(", ")
+  @invalidate(assumption).map(each => "{each.compilation} by f{each.origin}").join(", ")
 }
 
 test "a break affects those that made the assumption, and no others" {
@@ -42,6 +40,12 @@ test "a compilation goes stale only once" {
 test "an assumption can be made again after it breaks" {
   var graph = graph_of(2, [(0, "a")])
   expect graph.affected_by("a") == "0 by f0"
-  graph.add_assumption("a", Reliance { compilation: 1, made_in: name_of("g") })
-  expect graph.affected_by("a") == "1 by g"
+  graph.add_assumption("a", Reliance { compilation: 1, origin: 1 })
+  expect graph.affected_by("a") == "1 by f1"
+}
+
+test "a compilation's distance counts the fewest copies" {
+  var graph = graph_of(4, [(0, "a")], copies: [(0, 1), (1, 2), (2, 3), (0, 3)])
+  expect graph.invalidate("a").map(each => (each.compilation, each.distance))
+    == [(0, 0), (1, 1), (3, 1), (2, 2)]
 }

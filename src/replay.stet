@@ -3,7 +3,7 @@ part replay_rules
 
 import ./log { Entry, Event, Micros }
 import ./reliance { Graph, Reliance }
-import ./run { Compilation, Fate, Mark, Name, Run, Trigger, name_of }
+import ./run { Compilation, Fate, Inlining, Mark, Run, Trigger, name_of }
 
 pub type Contradiction =
   | time_goes_back(previous: Micros)
@@ -29,11 +29,13 @@ pub fn Contradiction.message(self) -> Text {
 }
 
 // What an id names: a compilation, or a function that was inlined into one, at any depth.
-data Code { compilation: Size, inlined: Name? }
+data Code { compilation: Size, inlined: Size? }
 
 pub type Replay {
   compilations: List<Compilation> = [],
   graph: Graph = Graph.new(),  // numbered like `compilations`
+  inlinings: List<Inlining> = [],
+  reached: List<Reliance> = [],
   codes: Map<Text, Code> = Map(),
   start: Micros? = none,
   now: Micros = 0,
@@ -121,6 +123,8 @@ pub fn Replay.finish(take self) -> Run {
     start: @start else @now,
     end: @now,
     compilations: take @compilations,
+    inlinings: take @inlinings,
+    reached: take @reached,
     invalidations: @invalidations,
     harmless_invalidations: @harmless_invalidations,
   }
@@ -133,18 +137,23 @@ fn Replay.compile(edit self, id: Str, function: Str, started: Mark) {
 }
 
 fn Replay.assume(edit self, id: Str, assumption: Str) {
-  code = @unfinished_code(id)
-  made_in = code.inlined else @compilations[code.compilation].function
-  @graph.add_assumption(assumption, Reliance { compilation: code.compilation, made_in })
+  Code { compilation, inlined } = @unfinished_code(id)
+  @graph.add_assumption(assumption, Reliance { compilation, origin: compilation, made_in: inlined })
 }
 
 fn Replay.inline_source(edit self, host: Str, id: Str, function: Str) {
-  compilation = @unfinished_code(host).compilation
-  introduce(edit @codes, id, Code { compilation, inlined: name_of(function) })
+  Code { compilation, inlined } = @unfinished_code(host)
+  introduce(edit @codes, id, Code { compilation, inlined: @inlinings.size })
+  @inlinings.push(Inlining {
+    function: name_of(function),
+    compilation,
+    host: inlined,
+    original: none,
+  })
 }
 
 fn Replay.inline_compiled(edit self, host: Str, original_id: Str) {
-  copier = @unfinished_code(host).compilation
+  Code { compilation, inlined } = @unfinished_code(host)
   original = @compilation_named(original_id)
   if @compilations[original].installed is none {
     fail Contradiction.copy_of_unfinished(original_id)
@@ -152,7 +161,9 @@ fn Replay.inline_compiled(edit self, host: Str, original_id: Str) {
 
   if @graph.is_stale(original) { fail Contradiction.copy_of_stale(original_id) }
 
-  @graph.add_copy(original, copier)
+  @graph.add_copy(original, compilation)
+  function = @compilations[original].function
+  @inlinings.push(Inlining { function, compilation, host: inlined, original })
 }
 
 fn Replay.install(edit self, id: Str, mark: Mark) {
@@ -182,14 +193,17 @@ fn Replay.invalidate(edit self, assumption: Str, mark: Mark) {
 
     invariant is_harmless == every index, each in before { @compilations[index] == each }
 
+    maker = reliance.made_in.map(index => @inlinings[index].function)
+      else @compilations[reliance.origin].function
     edit compilation = @compilations[reliance.compilation]
     if compilation.fate is not :live { continue }
 
-    through = if reliance.made_in == compilation.function { none } else { some(reliance.made_in) }
+    through = if maker == compilation.function { none } else { some(maker) }
     compilation.fate = :discarded(mark, trigger, through)
     is_harmless = false
   }
 
+  @reached.append(affected)
   @invalidations += 1
   if is_harmless { @harmless_invalidations += 1 }
 }

@@ -62,6 +62,23 @@ test "a run spans its events, and counts the breaks that discarded nothing" {
   expect (run.start, run.end, run.invalidations, run.harmless_invalidations) == (4, 9, 3, 2)
 }
 
+test "a run keeps each copy, with what it's in" {
+  run = replayed("{f_assumes_a}; 2 compile 2 g; 2 inline 2 x h; 2 inline x y i; 2 inline y 1")
+  expect run.inlinings == [
+    Inlining { function: name_of("h"), compilation: 1, host: none, original: none },
+    Inlining { function: name_of("i"), compilation: 1, host: 0, original: none },
+    Inlining { function: name_of("f"), compilation: 1, host: 1, original: 0 },
+  ]
+}
+
+test "a run keeps how a break reached each compilation, even one that had ended" {
+  f = "0 compile 1 f; 0 inline 1 x h; 0 assume x a; 1 install 1"
+  expect replayed("{f}; 2 compile 2 g; 2 inline 2 1; 3 retire 1; 4 invalidate a").reached == [
+    Reliance { compilation: 0, origin: 0, made_in: 0, distance: 0 },
+    Reliance { compilation: 1, origin: 0, made_in: 0, distance: 1 },
+  ]
+}
+
 test "a log that contradicts itself is refused" {
   expect replayed("5 compile 1 f; 4 install 1") fails Contradiction.time_goes_back(5)
   expect replayed("5 end; 5 invalidate a") fails Contradiction.after_end

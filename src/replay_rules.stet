@@ -34,7 +34,8 @@ spec fn has_right_ids(before: Replay, after: Replay, event: Event) -> Bool {
         after.is_part_of(id, before.compilations.size) and after.codes[id].inlined is none
       :inline_source(host, new_id, function) if id == new_id => after.codes.get(id) is some(code)
         and before.is_part_of(host, code.compilation)
-        and code.inlined == name_of(function)
+        and code.inlined == before.inlinings.size
+        and after.inlinings.get(before.inlinings.size)?.function == name_of(function)
       else => after.codes.get(id) == before.codes.get(id)
     }
   }

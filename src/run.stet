@@ -1,5 +1,6 @@
 // What happened in one run of the runtime, once its log has been replayed.
 import ./log { Micros }
+import ./reliance { Reliance }
 
 // The name of a function or a trigger. It's shared, since one line's name can reach any number of
 // compilations.
@@ -42,10 +43,21 @@ fn is_in_order(started: Mark, installed: Mark?, fate: Fate) -> Bool {
   }
 }
 
+// The copy that one `inline` line made. Copies and compilations are numbered from 0, in the order
+// of their lines.
+pub data Inlining {
+  function: Name,
+  compilation: Size,  // the one that it's part of
+  host: Size?,        // the copy of source that it's directly in, if any
+  original: Size?,    // the compilation that was copied, or none for a copy of source
+}
+
 pub data Run {
   start: Micros,
   end: Micros,
   compilations: List<Compilation>,  // in the order that they started
+  inlinings: List<Inlining>,
+  reached: List<Reliance>,  // for each compilation that a break reached, even after it had ended
   invalidations: Int,
   harmless_invalidations: Int,  // those that discarded nothing
 }
