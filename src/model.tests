@@ -7,6 +7,7 @@ import ./history
 import ./log
 import ./loops
 import ./replay { Replay }
+import ./routes { Routes }
 import ./run { Run, Trigger }
 import ./waste
 
@@ -14,10 +15,13 @@ const functions: List<Text> = ["f", "g"]
 const inlined_functions: List<Text> = ["f", "g", "h", "i"]
 const reasons: List<Text> = ["a", "b", "c"]  // for assumptions and stated reasons alike
 
-pub data Code { id: Text, function: Text }
+// One `inline` line, and the function that it copied.
+pub data Step { line: Int, function: Text }
+
+pub data Code { id: Text, function: Text, steps: List<Step> = [] }
 
 // `distance` counts the compiled copies that it came through, and `line` is that of its `assume`.
-pub data Assumption { name: Text, made_in: Text, distance: Int, line: Int }
+pub data Assumption { name: Text, made_in: Text, distance: Int, line: Int, steps: List<Step> }
 
 pub data Version {
   id: Text,
@@ -32,6 +36,11 @@ pub data Version {
   end_line: Int = 0,
   trigger: Trigger? = none,
   through: Text? = none,
+  steps: List<Step> = [],  // the copies on the route of its discard
+}
+
+pub fn Version.route(self) -> Text {
+  ([@function] + @steps.map(step => step.function)).join(" > ")
 }
 
 // A line of the log, and any fault that it has there. The model passes over a faulty line.
@@ -63,13 +72,14 @@ fn Model.invalidate(edit self, name: Str, line: Int) {
   for edit version in @versions {
     nearest = copy version.assumptions
         .filter(each => each.name == name)
-        .min_by(each => (each.distance, each.line))
+        .min_by(each => (each.distance, each.line, each.steps.map(step => step.line)))
       else continue
     version.is_broken = true
     if version.ended is not none { continue }
 
     version.end(@now, line, :broken(Frozen.of(copy name)))
     if nearest.made_in != version.function { version.through = nearest.made_in }
+    version.steps = nearest.steps
     discards += 1
   }
 
@@ -102,18 +112,32 @@ fn Model.step(edit self, edit rng: random.Rng, planned_kind: Int?) -> (Text, Tex
   fault: Text? = if is_open { none } else { "compilation {version.id} is already installed" }
   match kind {
     5..=7 => {
-      made = Assumption { name: reason, made_in: code.function, distance: 0, line }
+      made = Assumption {
+        name: reason,
+        made_in: code.function,
+        distance: 0,
+        line,
+        steps: code.steps,
+      }
+
       if is_open { version.assumptions.push(made) }
       ("assume {code.id} {reason}", fault)
     }
     8 => {
       function = inlined_functions[rng.below(4)]
-      if is_open { version.codes.push(Code { id: new_id, function }) }
+      steps = code.steps + [Step { line, function }]
+      if is_open { version.codes.push(Code { id: new_id, function, steps }) }
       ("inline {code.id} {new_id} {function}", fault)
     }
     9..=11 => {
       copy_fault = fault else original.fault_in_copying()
-      copied = original.assumptions.map(each => Assumption { ..each, distance: each.distance + 1 })
+      steps = code.steps + [Step { line, function: original.function }]
+      copied = original.assumptions.map(each => Assumption {
+        ..each,
+        distance: each.distance + 1,
+        steps: steps + each.steps,
+      })
+
       if copy_fault is none { version.assumptions.append(copied) }
       ("inline {code.id} {original.id}", copy_fault)
     }
@@ -196,6 +220,25 @@ pub fn Model.random(edit rng: random.Rng) -> Model {
   model
 }
 
+// Makes up a log whose compilations mostly copy each other, so that routes often tie.
+pub fn Model.tangled(edit rng: random.Rng) -> Model {
+  var model = Model {}, kinds: List<Int> = []
+  for index in 0..2 + rng.below(8) {
+    kinds.push(0)
+    for _ in 0..rng.below(16) { kinds.push(8 + rng.below(2)) }
+    if index == 0 or rng.below(5) == 0 { kinds.extend([5, 5, 5]) }
+    kinds.extend([12, 12, 12])  // Some of these go to the version before, and are faulty.
+    if rng.below(4) == 0 { kinds.push([3, 15][rng.below(2)]) }
+  }
+
+  for kind in kinds + [3, 3, 3] {
+    (event, fault) = model.step(edit rng, kind)
+    model.lines.push(Line { at: model.now, event, fault })
+  }
+
+  model
+}
+
 // Faulty lines before `faults_from` become comments, so that the others keep their numbers.
 pub fn Model.text(self, tick: Int, faults_from: Int = Int.max_value()) -> Text {
   var text = ""
@@ -274,6 +317,7 @@ fn Model.findings(self, min_rounds: Int) -> List<Text> {
       .map(name => Frozen.of(name))
       .flat_map(name => [Trigger.broken(name), Trigger.stated(name)]) {
     group = @versions.filter(each => each.trigger == trigger)
+    found.append(group.map(each => "route of {each.start_line} {each.route()}"))
     if not group.is_empty() {
       found.push("{trigger} {group.map(each => each.start_line)} {waste_of(group)}")
     }
@@ -312,7 +356,14 @@ fn findings_of(run: Run, min_rounds: loops.RoundCount) -> List<Text> {
   }
 
   groups = waste.groups_by_trigger(run)
+  routes = Routes.of(run)
   for group in groups {
+    for each in group.discards {
+      found.push(
+        "route of {each.started.line} {routes.names(run, each).map(name => name.value).join(" > ")}"
+      )
+    }
+
     lines = group.discards.map(each => each.started.line)
     found.push("{group.trigger} {lines} {waste.total_waste(group.discards)}")
   }
@@ -335,19 +386,49 @@ fn refusal_of(edit state: Replay, line: Str, number: Int) -> Text? {
 
 // Returns what both found.
 fn compare_on_random_log(seed: u64) -> List<Text> {
-  var rng = random.new(seed), state = Replay.new()
+  var rng = random.new(seed)
   model = Model.random(edit rng)
+  compare(model, 2 + rng.below(2))
+}
+
+fn compare(model: Model, min_rounds: loops.RoundCount) -> List<Text> {
+  var state = Replay.new()
   for index, line in model.lines {
     expect refusal_of(edit state, "{line.at} {line.event}", index + 1) == line.fault
   }
 
-  min_rounds = 2 + rng.below(2)
   expected = model.findings(min_rounds)
   expect findings_of(state.finish(), min_rounds) == expected
   expected
 }
 
 test "the program agrees with the model" (seed: u64) { _ = compare_on_random_log(seed) }
+
+test "the program agrees with the model on tangled logs" (seed: u64) {
+  var rng = random.new(seed)
+  _ = compare(Model.tangled(edit rng), 2)
+}
+
+// Whether the version's route was chosen over another by its `inline` lines alone.
+fn has_tied_routes(version: Version) -> Bool {
+  chosen = version.assumptions.first_where(each => each.steps == version.steps) else return false
+  version.assumptions.any(
+    each => (each.distance, each.line) == (chosen.distance, chosen.line)
+      and each.steps != chosen.steps
+  )
+}
+
+test "the tangled logs have long routes, and routes that tie" {
+  var rng = random.new(0), versions = List<Version>()
+  for _ in 0..200 {
+    model = Model.tangled(edit rng)
+    _ = compare(model, 2)
+    versions.append(model.versions)
+  }
+
+  expect versions.count(each => each.steps.size >= 4) >= 20
+  expect versions.count(has_tied_routes) >= 20
+}
 
 test "the random logs reach every outcome of a loop" {
   var found = List<Text>()
