@@ -4,13 +4,17 @@ import ./history { History, Stretch }
 import ./log { Micros }
 import ./run { Compilation, Mark, Name, Trigger }
 
-pub type Cause = warm_up | retirement | discard(Trigger, line: Int)
+pub type Cause = warm_up | retirement | discard(Trigger, Mark)
 
 // A part of a slow stretch that has one cause. It includes `from`, and stops just before `to`.
 pub data Charge { function: Name, from: Micros, to: Micros, cause: Cause } where from < to
 
 pub fn Charge.trigger(self) -> Trigger? {
   if @cause is :discard(trigger, _) { trigger } else { none }
+}
+
+pub fn Charge.mark(self) -> Mark? {
+  if @cause is :discard(_, mark) { mark } else { none }
 }
 
 // Slow time, by the kind of its cause.
@@ -49,7 +53,7 @@ fn ending_of(compilation: Compilation) -> Ending? {
   match compilation.fate {
     :live => none
     :retired(mark) => Ending { mark, cause: :retirement }
-    :discarded(mark, trigger, _) => Ending { mark, cause: :discard(trigger, mark.line) }
+    :discarded(mark, trigger, _) => Ending { mark, cause: :discard(trigger, mark) }
   }
 }
 

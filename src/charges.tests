@@ -7,7 +7,7 @@ fn charged(text: Str) -> Text {
       cause = match charge.cause {
         :warm_up => "warm-up"
         :retirement => "retirement"
-        :discard(:broken(name) | :stated(name), line) => "{name} on line {line}"
+        :discard(:broken(name) | :stated(name), mark) => "{name} on line {mark.line}"
       }
 
       "{charge.function} {charge.from}-{charge.to} {cause}"

@@ -1,6 +1,6 @@
 // Adds up the slow time that's charged to discards, beside the compiling time that they wasted.
 import ./charges { Charge, total_time }
-import ./run { Trigger }
+import ./run { Mark, Name, Trigger }
 import ./waste { Discard, Group, total_waste }
 
 // The discards that share a key, in the order that they were compiled, and what they cost.
@@ -30,4 +30,20 @@ pub fn by_trigger(groups: [Group], charges: [Charge]) -> List<Cost<Trigger>> {
       group => cost_of(group.trigger, group.discards, charged.get(some(group.trigger)) else [])
     )
   )
+}
+
+// Returns the cost of each function that the trigger discarded, worst first.
+pub fn by_function(culprit: Cost<Trigger>) -> List<Cost<Name>> {
+  charged = culprit.charges.group_by(charge => charge.function)
+  discarded = culprit.discards.group_by(discard => discard.function)
+  ranked(discarded.map((function, same) => cost_of(function, same, charged.get(function) else [])))
+}
+
+// Returns the cost of each line on which the trigger discarded something, in the log's order.
+pub fn by_line(culprit: Cost<Trigger>) -> List<Cost<Mark>> {
+  charged = culprit.charges.group_by(charge => charge.mark())
+  discarded = culprit.discards.group_by(discard => discard.discarded)
+  var costs = discarded.map((mark, same) => cost_of(mark, same, charged.get(some(mark)) else []))
+  costs.sort_by(cost => cost.key.line)
+  costs
 }

@@ -11,23 +11,30 @@ import ./loops { RoundCount }
 import ./replay { Replay }
 import ./run { Run }
 import ./summary_report
+import ./trigger_report { NothingDiscarded }
 import ./wording { Top }
 
 // Reads a runtime's compiler log, and finds the assumptions that keep getting fast code thrown
 // away. Reads standard input if LOG is missing or is -.
 data Options {
   file: cli.FileOrDash?,
-  rounds: RoundCount = 3,  // how many rounds of compiling and discarding make a loop
-  top: Top? = none,        // show only the first N entries of each table and each list of loops
-  culprits: Bool = false,  // rank the triggers by the slow running that they cause instead
-  functions: List<Text>,   // print this function's full history instead
-  histories: Bool,         // print every function's full history instead
+  rounds: RoundCount = 3,     // how many rounds of compiling and discarding make a loop
+  top: Top? = none,           // show only the first N entries of each table and each list of loops
+  culprits: Bool = false,     // rank the triggers by the slow running that they cause instead
+  triggers: List<Text> = [],  // print what this trigger cost, and where, instead
+  functions: List<Text>,      // print this function's full history instead
+  histories: Bool,            // print every function's full history instead
 }
   where not histories or functions.is_empty(), "use --function or --histories, but not both",
-    not culprits or (not histories and functions.is_empty()), "use --culprits with no other report",
+    is_at_most_one([culprits, not triggers.is_empty(), not functions.is_empty(), histories]),
+    "use only one of --culprits, --trigger, --function and --histories",
     top is none or (not histories and functions.is_empty()), "--top can't shorten a history"
 
-Options is cli.Cli { file as "LOG", functions as "-f --function NAME" }
+fn is_at_most_one(flags: [Bool]) -> Bool { flags.count(is_set => is_set) <= 1 }
+
+Options is cli.Cli {
+  file as "LOG", triggers as "-t --trigger NAME", functions as "-f --function NAME"
+}
 
 type Failure = bad_line(number: Int, message: Text) | unknown_function(Text)
 
@@ -122,6 +129,8 @@ fn report(run: Run, options: Options) -> Text {
     histories.map(each => history_report.render(each, run.end)).join("\n")
   } else if options.culprits {
     culprits_report.render(run, histories, options.rounds, options.top)
+  } else if not options.triggers.is_empty() {
+    trigger_report.render(run, histories, options.triggers, options.rounds, options.top)
   } else if options.functions.is_empty() {
     summary_report.render(run, histories, options.rounds, options.top)
   } else {
@@ -149,6 +158,10 @@ fn main() -> u8 {
     return match e {
       Failure(:bad_line(number, message)) => report_error(1, "line {number}: {message}")
       Failure(:unknown_function(name)) => report_error(2, "the log has no compilation of {name}")
+      NothingDiscarded(error) => {
+        for name in error.names { _ = report_error(2, "nothing was discarded for {name}") }
+        2
+      }
       io.Error(error) => report_error(2, "{error}")
     }
   }

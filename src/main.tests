@@ -225,7 +225,7 @@ test "a log with faults is refused at the first, whichever report was asked for"
       else panic("the last line is faulty"))
   stderr = "deopts: line {index + 1}: {model.lines[index].fault else ""}\n"
   with_tool(() => {
-    for options in ["", "--histories", "-f f", "-f unknown", "--culprits"] {
+    for options in ["", "--histories", "-f f", "-f unknown", "--culprits", "-t a", "-t unknown"] {
       expect run_command(options, input: model.text(1, from))
         == CommandResult { exit_code: 1, stderr }
     }
@@ -484,7 +484,8 @@ test "wherever a log is cut, only its whole lines count, and what's left out is 
   // The first line, the `end` and what follows it are each too rare to leave to chance.
   places = [0, lines.size - 2, lines.size - 1, rng.below(lines.size), rng.below(lines.size)]
   index = places[rng.below(places.size)]
-  options = ["", "--rounds 2", "--histories", "-f f", "-f unknown", "--culprits"][rng.below(6)]
+  options =
+    ["", "--rounds 2", "--histories", "-f f", "-f unknown", "--culprits", "-t a"][rng.below(7)]
   with_tool(() => {
     for size in 0..=lines[index].size {
       input = concat([lines[..index].join("").bytes, lines[index].bytes[..size]])
@@ -580,7 +581,7 @@ test "culprits that tie go by their waste, and then by their earliest compilatio
 }
 
 test "no two reports can be asked for together" with scenarios {
-  reports: List<Text> = ["--culprits", "-f f", "--histories"]
+  reports: List<Text> = ["--culprits", "-t x", "-f f", "--histories"]
   with_tool(() => {
     for index, report in reports {
       for other in reports[..index] {
@@ -591,23 +592,178 @@ test "no two reports can be asked for together" with scenarios {
   })
 }
 
+test "--trigger traces the example's worst culprit" with scenarios {
+  stdout = """
+    Cost of broken assumption: TAX_TABLE is constant
+    It left functions slow for 1,027.000 ms, and wasted 395.000 ms in 6 discards.
+
+          at ms  line  discards  slow ms  wasted ms
+        500.000    37         2  345.000    130.000
+      1,000.000    46         2  340.000    135.000
+      1,500.000    61         2  342.000    130.000
+
+      slow ms  wasted ms  discards  loop         route
+      724.000    273.000         3  still going  Page.render > Cart.total > Tax.rate
+      303.000    122.000         3  still going  Cart.total > Tax.rate
+
+    """
+  with_tool(() => {
+    expect run_command("--trigger 'TAX_TABLE is constant'", input: shop_log)
+      == CommandResult { stdout }
+  })
+}
+
+test "a name that's both an assumption and a stated reason gets both reports" with scenarios {
+  input = """
+    0 compile 1 leaf
+    0 assume 1 X
+    1000 install 1
+    2000 compile 2 left
+    2000 inline 2 1
+    3000 install 2
+    4000 compile 3 right
+    4000 inline 3 1
+    5000 install 3
+    6000 compile 4 top
+    6000 inline 4 4a wrap
+    6000 inline 4a 3
+    6000 inline 4 2
+    8000 install 4
+    9000 compile 5 near
+    9000 inline 5 1
+    9000 inline 5 5a outer
+    9000 inline 5a 5b inner
+    9000 assume 5b X
+    12000 install 5
+    13000 compile 6 other
+    14000 install 6
+    15000 discard 6 X
+    20000 invalidate X
+    30000 end
+
+    """
+  stdout = """
+    Cost of broken assumption: X
+    It left functions slow for 50.000 ms, and wasted 8.000 ms in 5 discards.
+
+       at ms  line  discards  slow ms  wasted ms
+      20.000    24         5   50.000      8.000
+
+      slow ms  wasted ms  discards  loop  route
+       10.000      3.000         1  -     near > outer > inner
+       10.000      2.000         1  -     top > wrap > right > leaf
+       10.000      1.000         1  -     leaf
+       10.000      1.000         1  -     left > leaf
+       10.000      1.000         1  -     right > leaf
+
+    Cost of stated reason: X
+    It left functions slow for 15.000 ms, and wasted 1.000 ms in 1 discard.
+
+       at ms  line  discards  slow ms  wasted ms
+      15.000    23         1   15.000      1.000
+
+      slow ms  wasted ms  discards  loop  route
+       15.000      1.000         1  -     other
+
+    """
+  with_tool(() => {
+    expect run_command("-t X", input: input) == CommandResult { stdout }
+    expect run_command("-t X -t X", input: input) == CommandResult { stdout: "{stdout}\n{stdout}" }
+  })
+}
+
+test "triggers come in the order asked, and --top shortens their tables" with scenarios {
+  stdout = """
+    Cost of stated reason: code cache is full
+    It left functions slow for 100.000 ms, and wasted 91.000 ms in 1 discard.
+
+          at ms  line  discards  slow ms  wasted ms
+      1,900.000    71         1  100.000     91.000
+
+      slow ms  wasted ms  discards  loop  route
+      100.000     91.000         1  -     Page.render
+
+    Cost of broken assumption: no routes are added
+    It left functions slow for 66.000 ms, and wasted 36.000 ms in 3 discards.
+
+        at ms  line  discards  slow ms  wasted ms
+      240.000    23         1   22.000     12.000
+      300.000    27         1   22.000     12.000
+      and 1 more
+
+      slow ms  wasted ms  discards  loop     route
+       66.000     36.000         3  settled  Router.match
+
+    """
+  with_tool(() => {
+    expect run_command("-t 'code cache is full' -t 'no routes are added' --top 2", input: shop_log)
+      == CommandResult { stdout }
+  })
+}
+
+test "every name that discarded nothing is told, and there's no report" with scenarios {
+  refusal = "deopts: nothing was discarded for"
+  with_tool(() => {
+    expect run_command("-t 'shape 1'", input: each(retired_log, ""))
+      == CommandResult { exit_code: 2, stderr: "{refusal} shape 1\n" }
+    expect run_command(
+      "-t code -t 'code cache is full' -t 'Code cache is full' -t code",
+      input: shop_log,
+    ) == CommandResult { exit_code: 2, stderr: "{refusal} code\n{refusal} Code cache is full\n" }
+  })
+}
+
+test "a trigger or a route can't control the terminal" with scenarios {
+  input = "0 compile 1 f@\n0 inline 1 x g@\n0 assume x a@\n1 invalidate a@\n".replace("@", "\u{1b}")
+  with_tool(() => {
+    outcome = run_command(each("--culprits", "-t a\u{1b}"), input: input)
+    expect outcome.stdout.contains("a\u{fffd}") and not outcome.stdout.contains("\u{1b}")
+    refusal = run_command("-t b\u{1b}", input: input)
+    expect refusal.exit_code == 2 and not refusal.stderr.contains("\u{1b}")
+  })
+}
+
 // Returns the reports that both gave.
 fn compare_costs_on_random_log(seed: u64) -> Text {
   var rng = random.new(seed)
-  model = Model.random(edit rng)
+  model = if rng.below(3) == 0 { Model.tangled(edit rng) } else { Model.random(edit rng) }
   top = if rng.below(2) == 0 { 1 + rng.below(3) } else { Int.max_value() }
   expected = Report { model, tick: [1, 250, 123_456_789][rng.below(3)], top }
   input = model.text(expected.tick)
   min_rounds = 2 + rng.below(2)
   options = "--rounds {min_rounds}" + if top == Int.max_value() { "" } else { " --top {top}" }
   culprits = expected.culprits(min_rounds)
+  a = expected.trigger("a", min_rounds)
+  b = expected.trigger("b", min_rounds)
   with_tool(() => {
     expect run_command("--culprits {options}", input: input) == CommandResult { stdout: culprits }
+    for (name, report) in [("a", a), ("b", b)] {
+      expect run_command("-t {name} {options}", input: input) == match report {
+        some(stdout) => CommandResult { stdout }
+        none => CommandResult { exit_code: 2, stderr: "deopts: nothing was discarded for {name}\n" }
+      }
+    }
   })
 
-  culprits
+  culprits + (a else "") + (b else "")
 }
 
 test "every byte about the culprits is as the model has it" (seed: u64) with scenarios {
   _ = compare_costs_on_random_log(seed)
+}
+
+test "the random logs reach every part of the reports about culprits" with scenarios {
+  reports = List.filled_by(60, seed => compare_costs_on_random_log(u64(seed)))
+  for wording in [
+    "Cost of broken assumption",
+    "Cost of stated reason",
+    "  still going  ",
+    "  stopped  ",
+    "  settled  ",
+    "  -  ",
+    " > h > ",
+    "and 2 more",
+  ] {
+    expect reports.any(report => report.contains(wording))
+  }
 }

@@ -8,7 +8,7 @@ import ./log
 import ./loops
 import ./replay { Replay }
 import ./routes { Routes }
-import ./run { Run, Trigger }
+import ./run { Mark, Run, Trigger }
 import ./waste
 
 const functions: List<Text> = ["f", "g"]
@@ -276,7 +276,8 @@ pub fn Model.last_ended(self, function: Str, at: Int) -> Version? {
 
 fn Model.cause(self, function: Str, at: Int) -> charges.Cause {
   version = @last_ended(function, at) else return :warm_up
-  if version.trigger is some(trigger) { :discard(trigger, version.end_line) } else { :retirement }
+  trigger = version.trigger else return :retirement
+  :discard(trigger, Mark { at: version.ended else panic("it has ended"), line: version.end_line })
 }
 
 pub fn waste_of(versions: [Version]) -> Int {

@@ -275,6 +275,50 @@ pub fn Report.culprits(self, min_rounds: Int) -> Text {
   "{text}Culprits, most slow time first\n{@top_grid("rrrrrl", headings, worst_first(rows))}"
 }
 
+// Returns none if the name discarded nothing.
+pub fn Report.trigger(self, name: Str, min_rounds: Int) -> Text? {
+  reports = [Trigger.broken(Frozen.of(copy name)), Trigger.stated(Frozen.of(copy name))]
+    .filter(trigger => @triggers().has(trigger))
+    .map(trigger => @cost(trigger, min_rounds))
+  if reports.is_empty() { none } else { reports.join("\n") }
+}
+
+fn Report.cost(self, trigger: Trigger, min_rounds: Int) -> Text {
+  versions = @model.versions.filter(each => each.trigger == trigger)
+  ticks = @slow_ticks().filter_map(tick => tick).filter(each => each.trigger == trigger)
+  var lines = List<List<Text>>()
+  for index, line in @model.lines {
+    own = versions.filter(each => each.end_line == index + 1)
+    if own.is_empty() { continue }
+
+    slow = ticks.count(each => each.end_line == index + 1)
+    lines.push([@ms(line.at), "{index + 1}", "{own.size}", @ms(slow), @ms(waste_of(own))])
+  }
+
+  functions = distinct(versions.map(each => each.function)).map(function => {
+    own = versions.filter(each => each.function == function)
+    slow = ticks.count(each => each.function == function)
+    last = own.sorted_by(each => each.end_line)[own.size - 1]
+    outcome = (@loop_outcome(own, min_rounds) else "-")
+      .replace("ongoing", "still going")
+      .replace("left_slow", "stopped")
+    CostRow {
+      slow,
+      versions: own,
+      cells: [@ms(slow), @ms(waste_of(own)), "{own.size}", outcome, last.route()],
+    }
+  })
+
+  wasted = "wasted {@ms(waste_of(versions))} ms in {counted(versions.size, "discard")}"
+  """
+    Cost of {trigger_text(trigger)}
+    It left functions slow for {@ms(ticks.size)} ms, and {wasted}.
+
+    {@top_grid("rrrrr", ["at ms", "line", "discards", "slow ms", "wasted ms"], lines)}
+    {@top_grid("rrrll", ["slow ms", "wasted ms", "discards", "loop", "route"], worst_first(functions))}
+    """
+}
+
 pub fn Report.histories(self) -> Text {
   @functions()
     .map(name => "History of {name}\n{@stretches_table(name)}\n{@compilations_table(name)}")

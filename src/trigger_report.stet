@@ -1,0 +1,127 @@
+// What some triggers cost, line by line and function by function, as text.
+import ./charges
+import ./costs { Cost }
+import ./history { History, are_histories_of }
+import ./loops { Outcome, RoundCount }
+import ./routes { Routes }
+import ./run { Mark, Name, Run, Trigger, name_of }
+import ./waste
+import ./wording { Top, count, describe, millis, top_table }
+
+pub data NothingDiscarded { names: List<Text> }
+
+// How each loop came out, by its trigger and its function.
+type Outcomes = Map<(Trigger, Name), Outcome>
+
+pub fn render(
+  run: Run,
+  histories: [History],
+  names: [Text],
+  min_rounds: RoundCount,
+  top: Top?,
+) -> Text {
+  proved require are_histories_of(histories, run)
+
+  groups = waste.groups_by_trigger(run)
+  culprits = costs.by_trigger(groups, charges.find(histories))
+  chosen = positions_of(names, culprits)
+  found = loops.find(run, groups, histories, min_rounds)
+  outcomes = Map.of(found, each => ((each.trigger, each.function), each.outcome))
+  routes = Routes.of(run)
+  chosen
+    .map(index => {
+      culprit = culprits[index]
+      functions = functions_table(culprit, run, routes, outcomes, top)
+      "{overview(culprit)}\n{lines_table(culprit, top)}\n{functions}"
+    })
+    .join("\n")
+}
+
+// A name may be both an assumption and a stated reason.
+fn positions_of(names: [Text], culprits: [Cost<Trigger>]) -> List<Size> {
+  var positions = Map<Trigger, Size>(), chosen = List<Size>(), unknown = Set<Text>()
+  for index, culprit in culprits { positions[culprit.key] = index }
+  for name in names {
+    triggers: List<Trigger> = [:broken(name_of(name)), :stated(name_of(name))]
+    named = triggers.filter_map(trigger => positions.get(trigger))
+    if named.is_empty() { unknown.add(name) }
+    chosen.append(named)
+  }
+
+  if not unknown.is_empty() { fail NothingDiscarded { names: unknown.keys() } }
+  chosen
+}
+
+fn overview(culprit: Cost<Trigger>) -> Text {
+  discards = count(culprit.discards.size, "discard")
+  """
+    Cost of {describe(culprit.key)}
+    It left functions slow for {millis(culprit.slow_time)} ms, and wasted {millis(culprit.waste)} ms in {discards}.
+
+    """
+}
+
+fn lines_table(culprit: Cost<Trigger>, top: Top?) -> Text {
+  top_table(
+    [
+      ("at ms", :right),
+      ("line", :right),
+      ("discards", :right),
+      ("slow ms", :right),
+      ("wasted ms", :right),
+    ],
+    costs.by_line(culprit),
+    top,
+    line_row,
+  )
+}
+
+fn line_row(cost: Cost<Mark>) -> List<Text> {
+  [
+    millis(cost.key.at),
+    "{cost.key.line}",
+    cost.discards.size.with_commas(),
+    millis(cost.slow_time),
+    millis(cost.waste),
+  ]
+}
+
+fn functions_table(
+  culprit: Cost<Trigger>,
+  run: Run,
+  routes: Routes,
+  outcomes: Outcomes,
+  top: Top?,
+) -> Text {
+  top_table(
+    [
+      ("slow ms", :right),
+      ("wasted ms", :right),
+      ("discards", :right),
+      ("loop", :left),
+      ("route", :left),
+    ],
+    costs.by_function(culprit),
+    top,
+    cost => function_row(cost, run, routes, outcomes.get((culprit.key, cost.key))),
+  )
+}
+
+fn function_row(cost: Cost<Name>, run: Run, routes: Routes, outcome: Outcome?) -> List<Text> {
+  last = cost.discards.max_by(each => (each.discarded.line, each.started.line))
+    else panic("a cost has a discard")
+  [
+    millis(cost.slow_time),
+    millis(cost.waste),
+    cost.discards.size.with_commas(),
+    describe_outcome(outcome),
+    routes.names(run, last).map(name => name.value).join(" > "),
+  ]
+}
+
+table describe_outcome(outcome: Outcome?) -> Str {
+  none             => "-"
+  some(:ongoing)   => "still going"
+  some(:left_slow) => "stopped"
+  some(:settled)   => "settled"
+}
