@@ -4,12 +4,15 @@
 // only once, so all the breaks in a log together follow each link at most once.
 part proofs/reliance
 
+// A compilation that made an assumption, and its copy of source that did so, if any.
+pub data Assumer { compilation: Size, made_in: Size? = none }
+
 // A compilation that relies on an assumption, and where that was made.
 pub data Reliance {
   compilation: Size,
-  origin: Size,           // the compilation that made it
-  made_in: Size? = none,  // the origin's copy of source that made it, if any
-  distance: Size = 0,     // how many compiled copies away the origin is
+  origin: Size,    // the compilation that made it
+  made_in: Size?,  // the origin's copy of source that made it, if any
+  distance: Size,  // how many compiled copies away the origin is
 }
 
 // A compilation is stale once an assumption that it relied on has broken.
@@ -18,7 +21,7 @@ data Node { copiers: List<Size> = [], is_stale: Bool = false }
 pub type Graph {
   nodes: List<Node> = [],
   // For each assumption, the compilations that have made it since it last broke.
-  assumers: Map<Text, List<Reliance>> = Map(),
+  assumers: Map<Text, List<Assumer>> = Map(),
 }
   claim every _, made in @assumers {
     every each in made { each.compilation < @nodes.size }
@@ -115,26 +118,26 @@ pub fn Graph.add_compilation(edit self) {
   @nodes.push(Node {})
 }
 
-pub fn Graph.add_assumption(edit self, assumption: Str, take reliance: Reliance) {
-  require reliance.compilation < @size()
+pub fn Graph.add_assumption(edit self, assumption: Str, assumer: Assumer) {
+  require assumer.compilation < @size()
   claim @has_same_copies(old self)
   claim every index: Int {
     every name: Text {
       @assumes(index, name)
         == ((old self).assumes(index, name)
-          or (index == (old reliance).compilation and name == assumption))
+          or (index == assumer.compilation and name == assumption))
     }
   }
 
   claim every name: Text {
-    if not (old self).is_copied((old reliance).compilation) {
-      gains(old self, self, name, (old reliance).compilation, name == assumption)
+    if not (old self).is_copied(assumer.compilation) {
+      gains(old self, self, name, assumer.compilation, name == assumption)
     }
   } by {
-    host_assumes(old self, self, name, (old reliance).compilation, name == assumption)
+    host_assumes(old self, self, name, assumer.compilation, name == assumption)
   }
 
-  @assumers.get_or_insert(assumption, []).push(reliance)
+  @assumers.get_or_insert(assumption, []).push(assumer)
 }
 
 pub fn Graph.add_copy(edit self, original: Size, copier: Size) {
@@ -188,7 +191,15 @@ pub fn Graph.invalidate(edit self, assumption: Str) -> List<Reliance> {
   }
 
   spec before = self
-  var reached = @assumers.swap_remove(assumption) else [], affected = List<Reliance>(), next = 0
+  assumers = @assumers.swap_remove(assumption) else []
+  var reached = assumers.map(each => Reliance {
+    compilation: each.compilation,
+    origin: each.compilation,
+    made_in: each.made_in,
+    distance: 0,
+  })
+
+  var affected = List<Reliance>(), next = 0
   while next < reached.size {
     invariant every index in 0..@nodes.size { @nodes[index].copiers == before.nodes[index].copiers }
     invariant every each in reached { each.compilation < @nodes.size }

@@ -3,7 +3,7 @@ fn graph_of(size: Int, assumptions: [(Size, Str)], copies: [(Size, Size)] = []) 
   var graph = Graph.new()
   for _ in 0..size { graph.add_compilation() }
   for (compilation, assumption) in assumptions {
-    graph.add_assumption(assumption, Reliance { compilation, origin: compilation })
+    graph.add_assumption(assumption, Assumer { compilation })
   }
 
   for (original, copier) in copies { graph.add_copy(original, copier) }
@@ -40,7 +40,7 @@ test "a compilation goes stale only once" {
 test "an assumption can be made again after it breaks" {
   var graph = graph_of(2, [(0, "a")])
   expect graph.affected_by("a") == "0 by f0"
-  graph.add_assumption("a", Reliance { compilation: 1, origin: 1 })
+  graph.add_assumption("a", Assumer { compilation: 1 })
   expect graph.affected_by("a") == "1 by f1"
 }
 

@@ -2,7 +2,7 @@
 part replay_rules
 
 import ./log { Entry, Event, Micros }
-import ./reliance { Graph, Reliance }
+import ./reliance { Assumer, Graph, Reliance }
 import ./run { Compilation, Fate, Inlining, Mark, Run, Trigger, name_of }
 
 pub type Contradiction =
@@ -138,7 +138,7 @@ fn Replay.compile(edit self, id: Str, function: Str, started: Mark) {
 
 fn Replay.assume(edit self, id: Str, assumption: Str) {
   Code { compilation, inlined } = @unfinished_code(id)
-  @graph.add_assumption(assumption, Reliance { compilation, origin: compilation, made_in: inlined })
+  @graph.add_assumption(assumption, Assumer { compilation, made_in: inlined })
 }
 
 fn Replay.inline_source(edit self, host: Str, id: Str, function: Str) {
