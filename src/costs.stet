@@ -1,7 +1,10 @@
 // Adds up the slow time that's charged to discards, beside the compiling time that they wasted.
-import ./charges { Charge, total_time }
-import ./run { Mark, Name, Trigger }
-import ./waste { Discard, Group, total_waste }
+part proofs/costs
+
+import ./charges { Charge, has_right_cause, is_cause_at, time_of, total_time }
+import ./history { History, are_histories_of }
+import ./run { Mark, Name, Run, Trigger }
+import ./waste { Discard, Group, all_discards, are_groups_of, discard_for, total_waste }
 
 // The discards that share a key, in the order that they were compiled, and what they cost.
 pub data Cost<K> {
@@ -10,6 +13,41 @@ pub data Cost<K> {
   charges: List<Charge>,
   slow_time: i128,
   waste: i128,
+}
+
+// Whether no two costs have the same key, and each has just the charges with its key.
+pub spec fn has_own_charges<K: Equal + Copy>(
+  costs: [Cost<K>],
+  charges: [Charge],
+  key_of: fn(Charge) -> K?,
+) -> Bool {
+  (every i in 0..costs.size {
+    every j in 0..i { costs[i].key != costs[j].key }
+  })
+    and every cost in costs {
+      cost.charges == charges.filter(charge => key_of(charge) == some(cost.key))
+        and cost.slow_time == time_of(cost.charges)
+    }
+}
+
+// Whether the charge is for one of the discards.
+pub spec fn is_for(charge: Charge, discards: [Discard]) -> Bool {
+  any discard in discards {
+    discard.function == charge.function
+      and charge.cause == :discard(discard.trigger, discard.discarded)
+  }
+}
+
+pub spec fn has_group(charge: Charge, groups: [Group]) -> Bool {
+  charge.cause is not :discard(_, _) or any group in groups {
+    charge.trigger() == some(group.trigger) and is_for(charge, group.discards)
+  }
+}
+
+// Whether the culprit's slow time is all for its own discards.
+pub spec fn is_whole(culprit: Cost<Trigger>) -> Bool {
+  culprit.slow_time == time_of(culprit.charges)
+    and every charge in culprit.charges { is_for(charge, culprit.discards) }
 }
 
 fn cost_of<K>(take key: K, discards: [Discard], charges: [Charge]) -> Cost<K> {
@@ -24,16 +62,45 @@ fn ranked<K>(take costs: List<Cost<K>>) -> List<Cost<K>> {
 
 // Returns the cost of each group, worst first.
 pub fn by_trigger(groups: [Group], charges: [Charge]) -> List<Cost<Trigger>> {
-  charged = charges.group_by(charge => charge.trigger())
-  ranked(
-    groups.map(
-      group => cost_of(group.trigger, group.discards, charged.get(some(group.trigger)) else [])
+  proved require every i in 0..groups.size {
+    every j in 0..i { groups[i].trigger != groups[j].trigger }
+  }
+
+  proved require every charge in charges { has_group(charge, groups) }
+  claim has_own_charges(result, charges, charge => charge.trigger())
+  claim every culprit in result { is_whole(culprit) }
+  claim result.sum(cost => cost.slow_time)
+      == time_of(charges.filter(charge => charge.cause is :discard(_, _))) by {
+    shares_add_up(
+      result,
+      charges,
+      charge => charge.trigger(),
+      charge => charge.cause is :discard(_, _),
     )
+  }
+
+  charged = charges.group_by(charge => charge.trigger())
+  costs = groups.map(
+    group => cost_of(group.trigger, group.discards, charged.get(some(group.trigger)) else [])
   )
+  prove every cost in costs {
+    cost.charges == charges.filter(charge => charge.trigger() == some(cost.key))
+  } by {
+    lookup_is_filter(charges, charge => charge.trigger(), charged, some(cost.key))
+  }
+
+  prove every cost in costs { is_whole(cost) }
+  ranked(costs)
 }
 
 // Returns the cost of each function that the trigger discarded, worst first.
 pub fn by_function(culprit: Cost<Trigger>) -> List<Cost<Name>> {
+  proved require is_whole(culprit)
+  claim has_own_charges(result, culprit.charges, charge => some(charge.function))
+  claim result.sum(cost => cost.slow_time) == culprit.slow_time by {
+    shares_add_up(result, culprit.charges, charge => some(charge.function), _ => true)
+  }
+
   charged = culprit.charges.group_by(charge => charge.function)
   discarded = culprit.discards.group_by(discard => discard.function)
   ranked(discarded.map((function, same) => cost_of(function, same, charged.get(function) else [])))
@@ -41,9 +108,21 @@ pub fn by_function(culprit: Cost<Trigger>) -> List<Cost<Name>> {
 
 // Returns the cost of each line on which the trigger discarded something, in the log's order.
 pub fn by_line(culprit: Cost<Trigger>) -> List<Cost<Mark>> {
+  proved require is_whole(culprit)
+  claim has_own_charges(result, culprit.charges, charge => charge.mark())
+  claim result.sum(cost => cost.slow_time) == culprit.slow_time by {
+    shares_add_up(result, culprit.charges, charge => charge.mark(), _ => true)
+  }
+
   charged = culprit.charges.group_by(charge => charge.mark())
   discarded = culprit.discards.group_by(discard => discard.discarded)
   var costs = discarded.map((mark, same) => cost_of(mark, same, charged.get(some(mark)) else []))
+  prove every cost in costs {
+    cost.charges == culprit.charges.filter(charge => charge.mark() == some(cost.key))
+  } by {
+    lookup_is_filter(culprit.charges, charge => charge.mark(), charged, some(cost.key))
+  }
+
   costs.sort_by(cost => cost.key.line)
   costs
 }

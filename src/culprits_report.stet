@@ -16,6 +16,7 @@ pub fn render(run: Run, histories: [History], min_rounds: RoundCount, top: Top?)
   groups = waste.groups_by_trigger(run)
   if groups.is_empty() { return "{overview(charged)}\nCulprits: none\n" }
 
+  proof costs.all_have_groups(run, histories, groups, charged)
   var unsettled = Map<Trigger, Int>()
   for found in loops.find(run, groups, histories, min_rounds) {
     if found.outcome != :settled { unsettled.increment(found.trigger) }

@@ -1,6 +1,6 @@
 // What some triggers cost, line by line and function by function, as text.
 import ./charges
-import ./costs { Cost }
+import ./costs { Cost, is_whole }
 import ./history { History, are_histories_of }
 import ./loops { Outcome, RoundCount }
 import ./routes { Routes }
@@ -23,7 +23,9 @@ pub fn render(
   proved require are_histories_of(histories, run)
 
   groups = waste.groups_by_trigger(run)
-  culprits = costs.by_trigger(groups, charges.find(histories))
+  charged = charges.find(histories)
+  proof costs.all_have_groups(run, histories, groups, charged)
+  culprits = costs.by_trigger(groups, charged)
   chosen = positions_of(names, culprits)
   found = loops.find(run, groups, histories, min_rounds)
   outcomes = Map.of(found, each => ((each.trigger, each.function), each.outcome))
@@ -62,6 +64,8 @@ fn overview(culprit: Cost<Trigger>) -> Text {
 }
 
 fn lines_table(culprit: Cost<Trigger>, top: Top?) -> Text {
+  proved require is_whole(culprit)
+
   top_table(
     [
       ("at ms", :right),
@@ -93,6 +97,8 @@ fn functions_table(
   outcomes: Outcomes,
   top: Top?,
 ) -> Text {
+  proved require is_whole(culprit)
+
   top_table(
     [
       ("slow ms", :right),
