@@ -361,7 +361,7 @@ fn findings_of(run: Run, min_rounds: loops.RoundCount) -> List<Text> {
   for group in groups {
     for each in group.discards {
       found.push(
-        "route of {each.started.line} {routes.names(run, each).map(name => name.value).join(" > ")}"
+        "route of {each.started.line} {routes.names(each).map(name => name.value).join(" > ")}"
       )
     }
 

@@ -3,7 +3,7 @@ part replay_rules
 
 import ./log { Entry, Event, Micros }
 import ./reliance { Assumer, Graph, Reliance }
-import ./run { Compilation, Fate, Inlining, Mark, Run, Trigger, name_of }
+import ./run { Compilation, Fate, Inlining, Mark, Name, Run, Trigger, name_of }
 
 pub type Contradiction =
   | time_goes_back(previous: Micros)
@@ -62,7 +62,7 @@ pub type Replay {
   }
 
 pub fn Replay.new() -> Replay {
-  claim result.compilations.is_empty() and result.codes.is_empty()
+  claim result.compilations.is_empty() and result.codes.is_empty() and result.inlinings.is_empty()
   claim result.start is none and result.now == 0 and not result.has_ended
   claim result.invalidations == 0 and result.harmless_invalidations == 0
   claim every index: Int {
@@ -77,6 +77,7 @@ pub fn Replay.apply(edit self, entry: Entry, line: Int) {
   claim succeeds == (old self).allows(entry)
   claim if fails { identical(self, old self) }
   claim if succeeds { has_right_ids(old self, self, entry.event) }
+  claim if succeeds { has_right_inlinings(old self, @inlinings, entry.event) }
   claim if succeeds { has_right_clock(old self, self, entry) }
   claim if succeeds { has_right_counts(old self, self, entry.event) }
   claim if succeeds {
@@ -115,6 +116,7 @@ pub fn Replay.apply(edit self, entry: Entry, line: Int) {
 
 pub fn Replay.finish(take self) -> Run {
   claim result.compilations == (old self).compilations
+  claim result.inlinings == (old self).inlinings
   claim result.start == ((old self).start else result.end) and result.end == (old self).now
   claim result.invalidations == (old self).invalidations
   claim result.harmless_invalidations == (old self).harmless_invalidations

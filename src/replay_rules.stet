@@ -32,13 +32,37 @@ spec fn has_right_ids(before: Replay, after: Replay, event: Event) -> Bool {
     match event {
       :compile(new_id, _) if id == new_id =>
         after.is_part_of(id, before.compilations.size) and after.codes[id].inlined is none
-      :inline_source(host, new_id, function) if id == new_id => after.codes.get(id) is some(code)
+      :inline_source(host, new_id, _) if id == new_id => after.codes.get(id) is some(code)
         and before.is_part_of(host, code.compilation)
         and code.inlined == before.inlinings.size
-        and after.inlinings.get(before.inlinings.size)?.function == name_of(function)
       else => after.codes.get(id) == before.codes.get(id)
     }
   }
+}
+
+// Whether an `inline` line added its one copy, and any other line added none.
+spec fn has_right_inlinings(before: Replay, after: [Inlining], event: Event) -> Bool {
+  match event {
+    :inline_source(host, _, function) => adds_copy(before, after, host, name_of(function), none)
+    :inline_compiled(host, id) => before.codes.get(id) is some(code)
+      and before.compilations.get(code.compilation) is some(original)
+      and original.id == id
+      and adds_copy(before, after, host, original.function, code.compilation)
+    else => after == before.inlinings
+  }
+}
+
+spec fn adds_copy(
+  before: Replay,
+  after: [Inlining],
+  host: Str,
+  function: Name,
+  original: Size?,
+) -> Bool {
+  before.codes.get(host) is some(code)
+    and after
+      == before.inlinings
+        + [Inlining { function, compilation: code.compilation, host: code.inlined, original }]
 }
 
 spec fn has_right_clock(before: Replay, after: Replay, entry: Entry) -> Bool {

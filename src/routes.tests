@@ -8,7 +8,7 @@ fn top_route(events: Str) -> Text {
       .flat_map(group => group.discards)
       .first_where(each => each.function.value == "top")
     else panic("top was discarded")
-  Routes.of(run).names(run, discard).map(name => name.value).join(" > ")
+  Routes.of(run).names(discard).map(name => name.value).join(" > ")
 }
 
 // Two compilations that make the assumption, and two that copy the first of those.

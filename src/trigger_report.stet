@@ -33,7 +33,7 @@ pub fn render(
   chosen
     .map(index => {
       culprit = culprits[index]
-      functions = functions_table(culprit, run, routes, outcomes, top)
+      functions = functions_table(culprit, routes, outcomes, top)
       "{overview(culprit)}\n{lines_table(culprit, top)}\n{functions}"
     })
     .join("\n")
@@ -90,13 +90,7 @@ fn line_row(cost: Cost<Mark>) -> List<Text> {
   ]
 }
 
-fn functions_table(
-  culprit: Cost<Trigger>,
-  run: Run,
-  routes: Routes,
-  outcomes: Outcomes,
-  top: Top?,
-) -> Text {
+fn functions_table(culprit: Cost<Trigger>, routes: Routes, outcomes: Outcomes, top: Top?) -> Text {
   proved require is_whole(culprit)
 
   top_table(
@@ -109,11 +103,11 @@ fn functions_table(
     ],
     costs.by_function(culprit),
     top,
-    cost => function_row(cost, run, routes, outcomes.get((culprit.key, cost.key))),
+    cost => function_row(cost, routes, outcomes.get((culprit.key, cost.key))),
   )
 }
 
-fn function_row(cost: Cost<Name>, run: Run, routes: Routes, outcome: Outcome?) -> List<Text> {
+fn function_row(cost: Cost<Name>, routes: Routes, outcome: Outcome?) -> List<Text> {
   last = cost.discards.max_by(each => (each.discarded.line, each.started.line))
     else panic("a cost has a discard")
   [
@@ -121,7 +115,7 @@ fn function_row(cost: Cost<Name>, run: Run, routes: Routes, outcome: Outcome?) -
     millis(cost.waste),
     cost.discards.size.with_commas(),
     describe_outcome(outcome),
-    routes.names(run, last).map(name => name.value).join(" > "),
+    routes.names(last).map(name => name.value).join(" > "),
   ]
 }
 
