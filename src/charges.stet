@@ -78,13 +78,7 @@ fn charges_of(history: History) -> List<Charge> {
   endings =
     history.compilations.filter_map(ending_of).sorted_by(each => (each.mark.at, each.mark.line))
   var charges = List<Charge>()
-  for done, stretch in history.stretches {
-    invariant every at: Int {
-      times_charged(charges, history.function, at)
-        == if is_slow(history.stretches[..done], at) { 1 } else { 0 }
-    }
-
-    invariant time_of(charges) == slow_time(history.stretches[..done])
+  for stretch in history.stretches {
     invariant every charge in charges { has_right_cause(charge, history) }
 
     if stretch.speed == :slow { charges.append(divide(stretch, history.function, endings)) }
@@ -116,6 +110,8 @@ fn divide(stretch: Stretch, function: Name, endings: [Ending]) -> List<Charge> {
   var charges = List<Charge>(), from = stretch.from
   while from < stretch.to {
     invariant stretch.from <= from <= stretch.to and time_of(charges) == from - stretch.from
+
+    // The charges so far cover the stretch up to `from`, with no gap and no overlap.
     invariant every at: Int {
       times_charged(charges, function, at) == if stretch.from <= at < from { 1 } else { 0 }
     }

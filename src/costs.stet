@@ -4,7 +4,7 @@ part proofs/costs
 import ./charges { Charge, has_right_cause, is_cause_at, time_of, total_time }
 import ./history { History, are_histories_of }
 import ./run { Mark, Name, Run, Trigger }
-import ./waste { Discard, Group, all_discards, are_groups_of, discard_for, total_waste }
+import ./waste { Discard, Group, all_discards, are_groups_of, total_waste }
 
 // The discards that share a key, in the order that they were compiled, and what they cost.
 pub data Cost<K> {

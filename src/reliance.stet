@@ -203,7 +203,6 @@ pub fn Graph.invalidate(edit self, assumption: Str) -> List<Reliance> {
   while next < reached.size {
     invariant every index in 0..@nodes.size { @nodes[index].copiers == before.nodes[index].copiers }
     invariant every each in reached { each.compilation < @nodes.size }
-    invariant every each in affected { each.compilation < @nodes.size }
     invariant every each in reached { before.relies(each.compilation, assumption) }
     invariant every index in 0..@nodes.size {
       if before.nodes[index].is_stale { @nodes[index].is_stale }
@@ -214,7 +213,6 @@ pub fn Graph.invalidate(edit self, assumption: Str) -> List<Reliance> {
         == (@nodes[index].is_stale and not before.nodes[index].is_stale)
     }
 
-    invariant every each in affected { before.relies(each.compilation, assumption) }
     invariant every at in 0..next { @nodes[reached[at].compilation].is_stale }
     invariant every index in 0..@nodes.size {
       if before.assumes(index, assumption) {

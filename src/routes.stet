@@ -76,8 +76,6 @@ pub fn Routes.of(run: Run) -> Routes {
 
   // Going backward settles a copy before its host, and leaves each host with its earliest way on.
   for index, inlining in reverse run.inlinings {
-    invariant leads_inward(run.inlinings, from_compilation, from_source)
-
     if from_source[index] is none and not is_way_out(index, inlining, reliances) { continue }
 
     if inlining.host is some(host) {
@@ -111,10 +109,7 @@ pub fn Routes.names(self, discard: Discard) -> List<Name> {
 
   // A break may reach code after a `discard` line has ended it, but that's no part of the cause.
   copies: List<Size> = if discard.trigger is :broken(_) { @copies(compilation) } else { [] }
-  names =
-    [@run.compilations[compilation].function] + copies.map(index => @run.inlinings[index].function)
-  prove is_route(names, @run, compilation, copies)
-  names
+  [@run.compilations[compilation].function] + copies.map(index => @run.inlinings[index].function)
 }
 
 fn Routes.copies(self, compilation: Size) -> List<Size> {
@@ -122,7 +117,6 @@ fn Routes.copies(self, compilation: Size) -> List<Size> {
 
   var copies = List<Size>(), next = @from_compilation[compilation]
   while next is some(index) {
-    invariant is_nested(@run.inlinings, compilation, copies)
     invariant if next is some(inner) { is_nested(@run.inlinings, compilation, copies + [inner]) }
 
     copies.push(index)

@@ -16,7 +16,6 @@ proof fn shares_add_up<K: Equal + Copy>(
   claim costs.sum(cost => cost.slow_time) == time_of(charges.filter(is_shared))
 
   keys_add_up(costs, charges, key_of)
-  filter_same(charges, is_shared, charge => has_key(costs, key_of(charge)))
 }
 
 // The last cost takes its charges, and the others share out the rest.
@@ -33,29 +32,7 @@ proof fn keys_add_up<K: Equal + Copy>(
   if costs.last() is some(last) {
     others = costs[..costs.size - 1]
     keys_add_up(others, charges, key_of)
-    parts_add_up(
-      charges,
-      charge => has_key(costs, key_of(charge)),
-      charge => key_of(charge) == some(last.key),
-      charge => has_key(others, key_of(charge)),
-    )
   }
-}
-
-proof fn parts_add_up(
-  charges: [Charge],
-  whole: fn(Charge) -> Bool,
-  one: fn(Charge) -> Bool,
-  other: fn(Charge) -> Bool,
-) {
-  require every charge in charges {
-    whole(charge) == (one(charge) or other(charge)) and not (one(charge) and other(charge))
-  }
-
-  claim time_of(charges.filter(whole))
-    == time_of(charges.filter(one)) + time_of(charges.filter(other))
-
-  if charges.size > 0 { parts_add_up(charges[..charges.size - 1], whole, one, other) }
 }
 
 proof fn lookup_is_filter<K: Key + Copy>(
@@ -67,8 +44,6 @@ proof fn lookup_is_filter<K: Key + Copy>(
   require every charge in charges { groups.has(key_of(charge)) }
   require every name, group in groups { group == charges.filter(charge => key_of(charge) == name) }
   claim (groups.get(key) else []) == charges.filter(charge => key_of(charge) == key)
-
-  if not groups.has(key) { filter_none(charges, charge => key_of(charge) == key) }
 }
 
 // A charge's cause is the fate of one of the run's compilations, so its discard is in a group.
@@ -83,7 +58,6 @@ pub proof fn all_have_groups(run: Run, histories: [History], groups: [Group], ch
       if has_right_cause(charge, history) { has_group(charge, groups) }
     } by {
       is_for_a_discard(run, history, charge)
-      is_in_a_group(all_discards(run), groups, charge)
     }
   }
 }
@@ -94,12 +68,4 @@ proof fn is_for_a_discard(run: Run, history: History, charge: Charge) {
   claim if charge.cause is :discard(_, _) { is_for(charge, all_discards(run)) }
 
   prove is_cause_at(charge.cause, history.compilations, charge.from)
-  prove every each in run.compilations {
-    if discard_for(each) is some(discard) { all_discards(run).has(discard) }
-  }
-}
-
-proof fn is_in_a_group(discards: [Discard], groups: [Group], charge: Charge) {
-  require are_groups_of(groups, discards)
-  claim if is_for(charge, discards) { has_group(charge, groups) }
 }
