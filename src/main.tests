@@ -713,6 +713,21 @@ test "every name that discarded nothing is told, and there's no report" with sce
   })
 }
 
+test "a route is that of the last discard, and of several on its line, the one started last"
+    with scenarios {
+  var input = ""
+  for id in ["early", "middle", "late"] {
+    input.add("0 compile {id} f\n0 inline {id} in_{id} {id}\n")
+  }
+
+  input.add(
+    "0 assume in_late a\n0 invalidate a\n0 assume in_middle a\n0 assume in_early a\n0 invalidate a\n"
+  )
+  with_tool(() => {
+    expect run_command("-t a", input: input).stdout.ends_with("3  -     f > middle\n")
+  })
+}
+
 test "a trigger or a route can't control the terminal" with scenarios {
   input = "0 compile 1 f@\n0 inline 1 x g@\n0 assume x a@\n1 invalidate a@\n".replace("@", "\u{1b}")
   with_tool(() => {
