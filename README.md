@@ -2,13 +2,17 @@
 
 Reads a language runtime's compiler log and rebuilds each function's stretches of slow and fast
 execution. It groups discards by their trigger, and reports the loops that never settle, the
-assumption behind each and the compiling time that they wasted.
+assumption behind each and the compiling time that they wasted. It also ranks the triggers by the
+slow running that they cause, and traces each one through the copies that spread it.
 
     stet build                                        # writes tmp/main
     tmp/main examples/shop.txt                        # the report below
     tmp/main examples/shop.txt --function Cart.total  # one function's stretches and compilations
     tmp/main --histories < examples/shop.txt          # the same for every function
     tmp/main examples/shop.txt --rounds 4             # it takes 4 rounds to make a loop, not 3
+    tmp/main examples/shop.txt --top 20               # only the first 20 of each table and list
+    tmp/main examples/shop.txt --culprits             # what to fix first
+    tmp/main examples/shop.txt --trigger NAME         # what one trigger cost, and where
 
 ```
 The log covers 2,000.000 ms, with 14 compilations of 4 functions.
@@ -47,8 +51,63 @@ Functions, longest slow first (# fast, . slow, + both)
 ```
 
 It exits with 0 after a report, 1 for a faulty log (naming the line), 2 for a wrong option, an
-unknown function or a file that can't be read, and 3 if the report couldn't be written. If the
-report's reader stops early, as `head` does, it ends quietly with 141.
+unknown function, a trigger that discarded nothing or a file that can't be read, and 3 if the report
+couldn't be written. If the report's reader stops early, as `head` does, it ends quietly with 141.
+
+Only one of `--culprits`, `--trigger`, `--function` and `--histories` can be used at a time.
+`--top N` keeps the first N entries of each table and each list of loops, and totals and headings
+still count everything. It can't be used with `--function` or `--histories`.
+
+## What to fix first, and where
+`--culprits` ranks the triggers by the slow time that's charged to them. *Unsettled* counts a
+trigger's loops that never settle.
+
+```
+Functions were slow for 1,339.000 ms in all.
+Of that, 146.000 ms was warm-up, 0.000 ms followed retirements and 1,193.000 ms followed discards.
+
+Culprits, most slow time first
+    slow ms  wasted ms  times  functions  unsettled  trigger
+  1,027.000    395.000      3          2          2  broken assumption: TAX_TABLE is constant
+    100.000     91.000      1          1          0  stated reason: code cache is full
+     66.000     36.000      3          1          0  broken assumption: no routes are added
+```
+
+`--trigger NAME`, or `-t`, has a row for each line on which that trigger discarded something, and
+one for each function that it discarded. This is `-t 'TAX_TABLE is constant'`:
+
+```
+Cost of broken assumption: TAX_TABLE is constant
+It left functions slow for 1,027.000 ms, and wasted 395.000 ms in 6 discards.
+
+      at ms  line  discards  slow ms  wasted ms
+    500.000    37         2  345.000    130.000
+  1,000.000    46         2  340.000    135.000
+  1,500.000    61         2  342.000    130.000
+
+  slow ms  wasted ms  discards  loop         route
+  724.000    273.000         3  still going  Page.render > Cart.total > Tax.rate
+  303.000    122.000         3  still going  Cart.total > Tax.rate
+```
+
+The option can be repeated. NAME is matched exactly, and if it's both an assumption and a stated
+reason, you get both reports, the assumption's first. Write one that begins with a dash as
+`--trigger=-NAME`.
+
+- **Slow time is elapsed time, summed over functions, whether or not they were called.** So it can
+  be longer than the log, and a function that's no longer used can rank high.
+- Each slow moment is **charged** to the latest line, up to then, that ended one of that function's
+  compilations, installed or not. A discard's charge goes to its trigger, and a retirement's to
+  retirements. Before any such line it's warm-up. Lines with equal times count in their order, and
+  discarding or retiring code that had already ended changes nothing.
+- A **route** shows how the code came to rely on the assumption when it broke. It lists the
+  function, and then every copy, compiled or from source, down to the one that made the assumption.
+  For a stated reason it's just the function. It's the route of the function's last discard for this
+  trigger, and of several on one line, the one started last.
+- Of several routes, it's the one through the fewest compiled copies, then the one whose `assume`
+  line came first, then the one whose `inline` lines came first, comparing from the left.
+- Culprits, and a trigger's functions, go by slow time, most first, then by waste, most first, then
+  by the earliest `compile` line among their discards.
 
 ## The log
 The format is this program's own, so a runtime's log needs converting to it. All installed code
@@ -109,8 +168,9 @@ That rule for settling has three limits:
 
 ## What's proved, and what's tested
 The proofs start at the events that were read from the log's lines, and stop at the histories,
-groups and loops that the reports are written from. They cover every call that returns.
-src/replay_rules.stet and src/loop_rules.stet have the main definitions.
+groups, loops, charges and routes that the reports are written from. They cover every call that
+returns. src/replay_rules.stet, src/loop_rules.stet, src/charge_rules.stet and src/routes.stet have
+the main definitions.
 
 **Proved**
 - *What code relies on.* An `assume` line adds its assumption to the compilation that its id belongs
@@ -137,24 +197,35 @@ src/replay_rules.stet and src/loop_rules.stet have the main definitions.
   share a discard, so their waste never adds up to more than the total. A function and a trigger
   make a loop exactly when they have enough rounds. The rounds, and whether the loop has settled,
   stopped or is still going, are as described above.
+- *Charges.* Every slow moment of every function is charged exactly once, to the cause that's
+  described above, and no other moment is charged. Warm-up, retirements and discards add up exactly
+  to the histories' slow time. Each culprit has the charges of its own trigger, and the culprits add
+  up to the discards' share. A trigger's lines add up to its slow time, and so do its functions.
+- *Routes.* Each `inline` line records one copy, with its function and its host, and no other line
+  does. A route begins with the discarded compilation's function and names only those copies, each
+  directly inside the one before. That it's the right route is only tested.
 
 **Only tested**
 - Splitting the input into lines with their endings, and reading a line: which lines are blank,
   comments or malformed, and which event a good one gives.
 - The function that's named in "made in its copy of", and the wording of a refusal or a warning.
+- That a route goes all the way to the copy that made the assumption, and which route and which
+  discard are chosen when there are several.
+- For culprits and triggers: each row's discards, waste and loops, and looking up NAME.
 - That a sound log gets a report wherever it's cut, and that nothing panics on the way.
 - That the command hands each step the last one's result and the right options.
 - That a long name is stored once, however many compilations depend on it.
 - All of the reports' text: the totals and columns that are added up for it, which section a loop is
-  listed in, the order of the rows and the timeline.
+  listed in, the order of the rows, what `--top` leaves out and the timeline.
 
-For those, the whole command is run on random logs, and every byte of the summary, the histories or
-the refusal is compared with a plain model's. There are also fixed examples, generated lines,
-damaged logs, random logs cut at each byte of a line, and large logs through the built program.
+For those, the whole command is run on random logs, and every byte of each report or of the
+refusal is compared with a plain model's. There are also fixed examples, generated lines, damaged
+logs, random logs cut at each byte of a line, and large logs through the built program.
 
 **Checked at run time:** that a compilation starts before it's installed or ends, and arithmetic and
 indexes wherever they aren't proved.
 
 The whole run and its report are kept in memory. Logs of three million compilations (260 to 390 MB)
-took 4 to 14 seconds and up to 3.1 GB. A history prints a discard's trigger in each row, so with very
-long names it can be much larger than the log.
+took 4 to 17 seconds and up to 4 GB. A history prints a discard's trigger in each row, and a route
+names every copy on the way, so with very long names or chains of copies a report can be much larger
+than the log. With `--top`, only the routes that are shown are put together.
