@@ -1,13 +1,15 @@
 # Notes
 
 ## Open questions
-None.
+- A joined row counts "each function once". Does that cover *unsettled* too? For now it doesn't: that
+  column counts loops, as in every other row, so a function that has an unsettled loop for each of
+  two joined names adds 2 to it, and 1 to *functions*.
 
 ## Rules that must always hold
 1. Breaking an assumption discards every live compilation that relied on it, even through copies of
    copies.
 2. Breaking an assumption discards nothing else.
-3. Discards for different reasons never count as one loop.
+3. Discards for different reasons never count as one loop, even if `--join` gives them one row.
 4. Each compilation's time is charged as waste at most once.
 5. A function is shown as fast exactly while it has installed code, and its history has no gaps.
 6. A log that contradicts itself is refused, with the line at fault, and gives no report. A log
@@ -18,6 +20,9 @@ None.
 9. Every slow moment of every function is charged to exactly one cause, and no fast moment to any,
    so the charges add up exactly to the histories' slow time.
 10. A route names only copies that the log really made, each inside the one before.
+11. `--join` changes only the rows of the summary's table of triggers and of `--culprits`. Each
+    discard, and the slow time that's charged to it, is in exactly one row.
+12. A trigger that matches no pattern keeps its own row, with the same figures.
 
 ## Other rules
 - Events with equal times happen in the order of their lines.
@@ -56,3 +61,7 @@ None.
   that's asked for twice is reported twice.
 - Counts have commas, as in `and 4,997 more`. Line numbers don't.
 - `--top` doesn't shorten a route, or a loop's "made in its copy of".
+- A joined row that ties goes by the earliest compilation among all of its names' discards.
+- A `*` in a name is ordinary text. A pattern can match one only with its own `*`.
+- If `--join` is used with a report that it doesn't suit, that's the mistake that's told, even if
+  other options clash too.
