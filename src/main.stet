@@ -8,6 +8,7 @@ import ./history { History }
 import ./history_report
 import ./log
 import ./loops { RoundCount }
+import ./patterns { Pattern }
 import ./replay { Replay }
 import ./run { Run }
 import ./summary_report
@@ -18,14 +19,17 @@ import ./wording { Top }
 // away. Reads standard input if LOG is missing or is -.
 data Options {
   file: cli.FileOrDash?,
-  rounds: RoundCount = 3,     // how many rounds of compiling and discarding make a loop
-  top: Top? = none,           // show only the first N entries of each table and each list of loops
-  culprits: Bool = false,     // rank the triggers by the slow running that they cause instead
+  rounds: RoundCount = 3,  // how many rounds of compiling and discarding make a loop
+  top: Top? = none,  // show only the first N entries of each table and each list of loops
+  patterns: List<Pattern> = [],  // give the triggers that match one row; one * stands for any text
+  culprits: Bool = false,  // rank the triggers by the slow running that they cause instead
   triggers: List<Text> = [],  // print what this trigger cost, and where, instead
-  functions: List<Text>,      // print this function's full history instead
-  histories: Bool,            // print every function's full history instead
+  functions: List<Text>,  // print this function's full history instead
+  histories: Bool,  // print every function's full history instead
 }
-  where not histories or functions.is_empty(), "use --function or --histories, but not both",
+  where patterns.is_empty() or (triggers.is_empty() and functions.is_empty() and not histories),
+    "--join can't be used with --trigger, --function or --histories",
+    not histories or functions.is_empty(), "use --function or --histories, but not both",
     is_at_most_one([culprits, not triggers.is_empty(), not functions.is_empty(), histories]),
     "use only one of --culprits, --trigger, --function and --histories",
     top is none or (not histories and functions.is_empty()), "--top can't shorten a history"
@@ -33,7 +37,10 @@ data Options {
 fn is_at_most_one(flags: [Bool]) -> Bool { flags.count(is_set => is_set) <= 1 }
 
 Options is cli.Cli {
-  file as "LOG", triggers as "-t --trigger NAME", functions as "-f --function NAME"
+  file as "LOG",
+  patterns as "--join PATTERN",
+  triggers as "-t --trigger NAME",
+  functions as "-f --function NAME"
 }
 
 type Failure = bad_line(number: Int, message: Text) | unknown_function(Text)
@@ -132,7 +139,7 @@ fn report(run: Run, options: Options) -> Text {
   } else if not options.triggers.is_empty() {
     trigger_report.render(run, histories, options.triggers, options.rounds, options.top)
   } else if options.functions.is_empty() {
-    summary_report.render(run, histories, options.rounds, options.top)
+    summary_report.render(run, histories, options.rounds, options.top, options.patterns)
   } else {
     options.functions
       .map(name => history_report.render(history_of(name, histories), run.end))

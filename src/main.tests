@@ -782,3 +782,116 @@ test "the random logs reach every part of the reports about culprits" with scena
     expect reports.any(report => report.contains(wording))
   }
 }
+
+const classes_log = """
+  0 compile 1 draw
+  0 assume 1 class Circle has no subclass
+  10000 install 1
+  10000 compile 2 parse
+  10000 assume 2 class Token has no subclass
+  18000 install 2
+  20000 compile 3 price
+  20000 assume 3 CONFIG is constant
+  45000 install 3
+  100000 invalidate class Circle has no subclass
+  110000 compile 4 draw
+  110000 assume 4 class Square has no subclass
+  122000 install 4
+  200000 invalidate class Token has no subclass
+  205000 compile 5 parse
+  214000 install 5
+  300000 invalidate class Square has no subclass
+  310000 compile 6 draw
+  321000 install 6
+  400000 invalidate CONFIG is constant
+  410000 compile 7 price
+  440000 install 7
+  1000000 end
+
+  """
+
+test "--join gives a family of triggers one row in the summary" with scenarios {
+  stdout = """
+    The log covers 1,000.000 ms, with 7 compilations of 3 functions.
+    It has 4 invalidations, of which 0 discarded nothing.
+    Compiling took 105.000 ms, of which 55.000 ms was wasted in 4 discards.
+
+    Loops that never settle: none
+
+    Discards by trigger, most waste first
+      wasted ms  times  discards  functions  trigger
+         30.000      3         3          2  broken assumption: class * has no subclass (3 names)
+         25.000      1         1          1  broken assumption: CONFIG is constant
+
+    Functions, longest slow first (# fast, . slow, + both)
+      slow ms  fast ms  compiled  timeline                            function
+       65.000  915.000         2  |.+##########+.+#################|  price
+       53.000  947.000         3  |+##+#####++#####################|  draw
+       22.000  968.000         2  |+#####+#########################|  parse
+
+    """
+  with_tool(() => {
+    expect run_command("--join 'class * has no subclass'", input: classes_log)
+      == CommandResult { stdout }
+  })
+}
+
+test "a loop keeps its own trigger's name when that's joined" with scenarios {
+  input = """
+    0 compile 1 f
+    10000 install 1
+    100000 discard 1 guard failed at 0x7f10
+    100000 compile 2 f
+    110000 install 2
+    120000 compile 3 g
+    125000 install 3
+    200000 discard 2 guard failed at 0x7f10
+    200000 compile 4 f
+    210000 install 4
+    250000 discard 3 guard failed at 0x9c44
+    300000 discard 4 guard failed at 0x7f10
+    320000 end
+
+    """
+  stdout = """
+    The log covers 320.000 ms, with 4 compilations of 2 functions.
+    It has 0 invalidations, of which 0 discarded nothing.
+    Compiling took 35.000 ms, of which 35.000 ms was wasted in 4 discards.
+
+    Loops that never settle: 1, wasting 30.000 ms
+      f
+        stated reason: guard failed at 0x7f10
+        30.000 ms wasted in 3 rounds, with discards from 100.000 to 300.000 ms
+        still going: the last discard is 20.000 ms before the log ends
+
+    Discards by trigger, most waste first
+      wasted ms  times  discards  functions  trigger
+         35.000      4         4          2  stated reason: guard failed at * (2 names)
+
+    Functions, longest slow first (# fast, . slow, + both)
+      slow ms  fast ms  compiled  timeline                            function
+       75.000  125.000         1  |            +############.......|  g
+       50.000  270.000         3  |.#########.#########.#########..|  f
+
+    """
+  with_tool(() => {
+    expect run_command("--join 'guard failed at *'", input: input) == CommandResult { stdout }
+  })
+}
+
+test "a pattern with no *, or with several, is refused" with scenarios {
+  options = each("class", "''", "'**'", "'class * has *'", "'a*' --join b", "")
+  with_tool(() => {
+    outcome = run_command("--join {options}", input: classes_log)
+    expect outcome.exit_code == 2 and outcome.stdout == "" and outcome.stderr.contains("--join")
+  })
+}
+
+test "--join can't be used with a report that has no table of triggers" with scenarios {
+  options = each("-t 'CONFIG is constant'", "-f draw", "--histories")
+    + each("", " --culprits", " --top 1", " -f parse")
+  with_tool(() => {
+    outcome = run_command("--join 'class * has no subclass' {options}", input: classes_log)
+    expect outcome.exit_code == 2 and outcome.stdout == "" and outcome.stderr.contains("--join")
+  })
+}

@@ -1,13 +1,23 @@
 // The report on a whole run, as text.
 import ./history { History, Speed, are_histories_of }
+import ./joins { Row }
 import ./loops { Loop, RoundCount }
+import ./patterns { Pattern }
 import ./run { Run }
 import ./waste { Group, count_functions, count_lines, total_waste }
-import ./wording { Top, count, describe, millis, no_compilations, safe, shortened, top_table }
+import ./wording {
+  Top, count, describe, describe_row, millis, no_compilations, safe, shortened, top_table,
+}
 
 const timeline_width = 32
 
-pub fn render(run: Run, histories: [History], min_rounds: RoundCount, top: Top? = none) -> Text {
+pub fn render(
+  run: Run,
+  histories: [History],
+  min_rounds: RoundCount,
+  top: Top? = none,
+  patterns: [Pattern] = [],
+) -> Text {
   proved require are_histories_of(histories, run)
 
   if histories.is_empty() { return no_compilations }
@@ -25,7 +35,10 @@ pub fn render(run: Run, histories: [History], min_rounds: RoundCount, top: Top? 
     sections.push(loops_section("Loops that settled", settled, run, top))
   }
 
-  if not groups.is_empty() { sections.push(triggers_section(groups, top)) }
+  if not groups.is_empty() {
+    sections.push(triggers_section(joins.rows(groups, patterns), top))
+  }
+
   sections.push(functions_section(run, histories, top))
   sections.join("\n")
 }
@@ -76,7 +89,7 @@ fn loop_entry(found: Loop, run: Run) -> Text {
   "  {safe(found.function)}\n{lines.map(line => "    {line}\n").join("")}"
 }
 
-fn triggers_section(groups: [Group], top: Top?) -> Text {
+fn triggers_section(rows: [Row], top: Top?) -> Text {
   "Discards by trigger, most waste first\n" + top_table(
     [
       ("wasted ms", :right),
@@ -85,19 +98,19 @@ fn triggers_section(groups: [Group], top: Top?) -> Text {
       ("functions", :right),
       ("trigger", :left),
     ],
-    groups.sorted_by(group => -total_waste(group.discards)),
+    rows.sorted_by(row => -total_waste(row.discards)),
     top,
     trigger_row,
   )
 }
 
-fn trigger_row(group: Group) -> List<Text> {
+fn trigger_row(row: Row) -> List<Text> {
   [
-    millis(total_waste(group.discards)),
-    count_lines(group.discards).with_commas(),
-    group.discards.size.with_commas(),
-    count_functions(group.discards).with_commas(),
-    describe(group.trigger),
+    millis(total_waste(row.discards)),
+    count_lines(row.discards).with_commas(),
+    row.discards.size.with_commas(),
+    count_functions(row.discards).with_commas(),
+    describe_row(row.label, row.discards),
   ]
 }
 

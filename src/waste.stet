@@ -109,6 +109,10 @@ pub fn count_lines(discards: [Discard]) -> Size {
   Set.of(discards.map(discard => discard.discarded.line)).size
 }
 
+pub fn count_triggers(discards: [Discard]) -> Size {
+  Set.of(discards.map(discard => discard.trigger)).size
+}
+
 pub fn count_functions(discards: [Discard]) -> Size {
   Set.of(discards.map(discard => discard.function)).size
 }

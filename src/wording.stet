@@ -1,7 +1,9 @@
 // How times, triggers and tables are written in the reports.
 import printf
 import unicode { Align }
-import ./run { Trigger }
+import ./joins { Label }
+import ./run { Trigger, name_of }
+import ./waste { Discard, count_triggers }
 
 pub const no_compilations = "The log has no compilations.\n"
 
@@ -22,6 +24,17 @@ pub fn describe(trigger: Trigger) -> Text {
     :broken(assumption) => "broken assumption: {safe(assumption)}"
     :stated(reason) => "stated reason: {safe(reason)}"
   }
+}
+
+// A joined row reads like a trigger whose name is the pattern, and says how many names it has.
+pub fn describe_row(label: Label, discards: [Discard]) -> Text {
+  family: Trigger = match label {
+    :own(trigger) => return describe(trigger)
+    :assumptions(pattern) => :broken(name_of(pattern.text()))
+    :reasons(pattern) => :stated(name_of(pattern.text()))
+  }
+
+  "{describe(family)} ({count(count_triggers(discards), "name")})"
 }
 
 // A cell that's wider than a terminal can't be lined up, and would only fill other rows with
