@@ -3,10 +3,12 @@ part proofs/costs
 
 import ./charges { Charge, has_right_cause, is_cause_at, time_of, total_time }
 import ./history { History, are_histories_of }
+import ./joins { Label, Row, label_of }
+import ./patterns { Pattern }
 import ./run { Mark, Name, Run, Trigger }
 import ./waste { Discard, Group, all_discards, are_groups_of, total_waste }
 
-// The discards that share a key, in the order that they were compiled, and what they cost.
+// The discards that share a key, and what they cost.
 pub data Cost<K> {
   key: K,
   discards: List<Discard>,
@@ -91,6 +93,16 @@ pub fn by_trigger(groups: [Group], charges: [Charge]) -> List<Cost<Trigger>> {
 
   prove every cost in costs { is_whole(cost) }
   ranked(costs)
+}
+
+// Returns the cost of each row that the patterns made, worst first.
+pub fn by_row(rows: [Row], charges: [Charge], patterns: [Pattern]) -> List<Cost<Label>> {
+  charged = charges.group_by(charge => label_of_charge(charge, patterns))
+  ranked(rows.map(row => cost_of(row.label, row.discards, charged.get(some(row.label)) else [])))
+}
+
+fn label_of_charge(charge: Charge, patterns: [Pattern]) -> Label? {
+  label_of(try charge.trigger(), patterns)
 }
 
 // Returns the cost of each function that the trigger discarded, worst first.

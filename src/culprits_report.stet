@@ -2,12 +2,20 @@
 import ./charges { Charge }
 import ./costs { Cost }
 import ./history { History, are_histories_of }
+import ./joins { Label, label_of }
 import ./loops { RoundCount }
-import ./run { Run, Trigger }
+import ./patterns { Pattern }
+import ./run { Run }
 import ./waste { count_functions, count_lines }
-import ./wording { Top, describe, millis, no_compilations, top_table }
+import ./wording { Top, describe_row, millis, no_compilations, top_table }
 
-pub fn render(run: Run, histories: [History], min_rounds: RoundCount, top: Top?) -> Text {
+pub fn render(
+  run: Run,
+  histories: [History],
+  min_rounds: RoundCount,
+  top: Top?,
+  patterns: [Pattern],
+) -> Text {
   proved require are_histories_of(histories, run)
 
   if histories.is_empty() { return no_compilations }
@@ -17,9 +25,9 @@ pub fn render(run: Run, histories: [History], min_rounds: RoundCount, top: Top?)
   if groups.is_empty() { return "{overview(charged)}\nCulprits: none\n" }
 
   proof costs.all_have_groups(run, histories, groups, charged)
-  var unsettled = Map<Trigger, Int>()
+  var unsettled = Map<Label, Int>()
   for found in loops.find(run, groups, histories, min_rounds) {
-    if found.outcome != :settled { unsettled.increment(found.trigger) }
+    if found.outcome != :settled { unsettled.increment(label_of(found.trigger, patterns)) }
   }
 
   "{overview(charged)}\nCulprits, most slow time first\n" + top_table(
@@ -31,7 +39,7 @@ pub fn render(run: Run, histories: [History], min_rounds: RoundCount, top: Top?)
       ("unsettled", :right),
       ("trigger", :left),
     ],
-    costs.by_trigger(groups, charged),
+    costs.by_row(joins.rows(groups, patterns), charged, patterns),
     top,
     culprit => culprit_row(culprit, unsettled.get(culprit.key) else 0),
   )
@@ -46,13 +54,13 @@ fn overview(charged: [Charge]) -> Text {
     """
 }
 
-fn culprit_row(culprit: Cost<Trigger>, unsettled: Int) -> List<Text> {
+fn culprit_row(culprit: Cost<Label>, unsettled: Int) -> List<Text> {
   [
     millis(culprit.slow_time),
     millis(culprit.waste),
     count_lines(culprit.discards).with_commas(),
     count_functions(culprit.discards).with_commas(),
     unsettled.with_commas(),
-    describe(culprit.key),
+    describe_row(culprit.key, culprit.discards),
   ]
 }

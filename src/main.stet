@@ -135,7 +135,7 @@ fn report(run: Run, options: Options) -> Text {
   if options.histories {
     histories.map(each => history_report.render(each, run.end)).join("\n")
   } else if options.culprits {
-    culprits_report.render(run, histories, options.rounds, options.top)
+    culprits_report.render(run, histories, options.rounds, options.top, options.patterns)
   } else if not options.triggers.is_empty() {
     trigger_report.render(run, histories, options.triggers, options.rounds, options.top)
   } else if options.functions.is_empty() {

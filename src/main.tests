@@ -895,3 +895,164 @@ test "--join can't be used with a report that has no table of triggers" with sce
     expect outcome.exit_code == 2 and outcome.stdout == "" and outcome.stderr.contains("--join")
   })
 }
+
+test "a joined culprit is ranked by its own figures" with scenarios {
+  stdout = """
+    Functions were slow for 140.000 ms in all.
+    Of that, 43.000 ms was warm-up, 0.000 ms followed retirements and 97.000 ms followed discards.
+
+    Culprits, most slow time first
+      slow ms  wasted ms  times  functions  unsettled  trigger
+       57.000     30.000      3          2          0  broken assumption: class * has no subclass (3 names)
+       40.000     25.000      1          1          0  broken assumption: CONFIG is constant
+
+    """
+  with_tool(() => {
+    expect run_command("--culprits --join 'class * has no subclass'", input: classes_log)
+      == CommandResult { stdout }
+  })
+}
+
+test "assumptions share one row and stated reasons another, and a pattern may have none"
+    with scenarios {
+  input = """
+    0 compile 1 f
+    5000 install 1
+    10000 compile 2 g
+    14000 install 2
+    20000 compile 3 h
+    20000 assume 3 guard page is mapped
+    23000 install 3
+    100000 discard 1 guard failed at 0x7f10
+    110000 discard 2 guard failed at 0x9c44
+    150000 invalidate guard page is mapped
+    200000 end
+
+    """
+  stdout = """
+    Functions were slow for 252.000 ms in all.
+    Of that, 12.000 ms was warm-up, 0.000 ms followed retirements and 240.000 ms followed discards.
+
+    Culprits, most slow time first
+      slow ms  wasted ms  times  functions  unsettled  trigger
+      190.000      9.000      2          2          0  stated reason: guard * (2 names)
+       50.000      3.000      1          1          0  broken assumption: guard * (1 name)
+
+    """
+  with_tool(() => {
+    expect run_command("--culprits --join 'guard *' --join 'cache *'", input: input)
+      == CommandResult { stdout }
+  })
+}
+
+test "a name goes with its first pattern, and a joined row counts once for --top" with scenarios {
+  stdout = """
+    Functions were slow for 140.000 ms in all.
+    Of that, 43.000 ms was warm-up, 0.000 ms followed retirements and 97.000 ms followed discards.
+
+    Culprits, most slow time first
+      slow ms  wasted ms  times  functions  unsettled  trigger
+       40.000     25.000      1          1          0  broken assumption: CONFIG is constant
+       36.000     18.000      2          2          0  broken assumption: class * has no subclass (2 names)
+      and 1 more
+
+    """
+  with_tool(() => {
+    expect run_command(
+      "--culprits --join 'class S*' --join 'class * has no subclass' --top 2",
+      input: classes_log,
+    ) == CommandResult { stdout }
+  })
+}
+
+test "only whole names are joined, with case" with scenarios {
+  input = """
+    0 compile 1 f
+    1000 install 1
+    1000 compile 2 g
+    3000 install 2
+    3000 compile 3 h
+    6000 install 3
+    6000 compile 4 k
+    10000 install 4
+    10000 compile 5 m
+    15000 install 5
+    20000 discard 1 abba
+    20000 discard 2 ab and ba
+    20000 discard 3 aba
+    20000 discard 4 Abba
+    20000 discard 5 abbas
+    30000 end
+
+    """
+  stdout = """
+    Functions were slow for 65.000 ms in all.
+    Of that, 15.000 ms was warm-up, 0.000 ms followed retirements and 50.000 ms followed discards.
+
+    Culprits, most slow time first
+      slow ms  wasted ms  times  functions  unsettled  trigger
+       20.000      3.000      2          2          0  stated reason: ab*ba (2 names)
+       10.000      5.000      1          1          0  stated reason: abbas
+       10.000      4.000      1          1          0  stated reason: Abba
+       10.000      3.000      1          1          0  stated reason: aba
+
+    """
+  with_tool(() => {
+    expect run_command("--culprits --join 'ab*ba'", input: input) == CommandResult { stdout }
+  })
+}
+
+// Each reason in turn discards a new compilation of f, which is never installed.
+fn discards_of_f(reasons: Str) -> Text {
+  var input = ""
+  for id, reason in reasons.words().list() {
+    input.add("{id * 1000} compile {id} f\n{(id + 1) * 1000} discard {id} {reason}\n")
+  }
+
+  input
+}
+
+test "joining neither makes a loop nor merges two" with scenarios {
+  with_tool(() => {
+    apart = discards_of_f("x1 x2 x3")
+    expect run_command("--join 'x*'", input: apart).stdout.contains("never settle: none\n")
+    expect run_command("--join 'x*' --culprits", input: apart).stdout
+      .ends_with("  2.000      3.000      3          1          0  stated reason: x* (3 names)\n")
+
+    two_loops = discards_of_f("x1 x2 x1 x2 x1 x2")
+    expect run_command("--join 'x*'", input: two_loops).stdout.contains("never settle: 2,")
+    expect run_command("--join 'x*' --culprits", input: two_loops).stdout
+      .ends_with("  5.000      6.000      6          1          2  stated reason: x* (2 names)\n")
+  })
+}
+
+// The last column of the table of triggers, where all are stated reasons.
+fn reason_rows(options: Str, input: Str) -> List<Text> {
+  run_command(options, input: input).stdout
+    .lines()
+    .filter_map(line => line.cut_text("stated reason: ").1.map(name => copy name))
+}
+
+test "a joined row that ties goes by the earliest compilation of any of its names" with scenarios {
+  input =
+    "0 compile 1 f\n0 compile 2 g\n0 compile 3 h\n0 compile 4 i\n0 compile 5 j\n0 compile 6 k\n"
+      + "5 discard 6 c\n5 discard 5 b1\n5 discard 4 a\n5 discard 3 c\n5 discard 2 b2\n5 discard 1 a\n"
+  with_tool(() => {
+    expect reason_rows("--join 'b*' {each("", "--culprits")}", input) == ["a", "b* (2 names)", "c"]
+  })
+}
+
+test "a trigger that's spelled like a joined row stays apart from it" with scenarios {
+  input = "0 compile 1 f\n0 compile 2 g\n5 discard 1 *x (1 name)\n5 discard 2 x\n"
+  with_tool(() => {
+    expect reason_rows("--join '*x' --join '*x' {each("", "--culprits")}", input)
+      == ["*x (1 name)", "*x (1 name)"]
+  })
+}
+
+test "a pattern can't control the terminal" with scenarios {
+  with_tool(() => {
+    expect reason_rows("--join '\u{1b}*' {each("", "--culprits")}", discards_of_f("\u{1b}a"))
+      == ["\u{fffd}* (1 name)"]
+  })
+}
