@@ -1056,3 +1056,62 @@ test "a pattern can't control the terminal" with scenarios {
       == ["\u{fffd}* (1 name)"]
   })
 }
+
+const alike_reasons: List<Text> = ["abba", "aba", "c", "ab and ba", "abbas", "Abba", "ab*ba", "b"]
+const some_patterns: List<Text> = ["*", "ab*ba", "ab*", "*ba", "a*a", "abba*", "*b", "ab *", "x*"]
+
+// Returns the two reports that both gave.
+fn compare_joins_on_random_log(seed: u64) -> Text {
+  var rng = random.new(seed), reasons = copy alike_reasons
+  rng.shuffle(edit reasons)
+  model = Model.random(edit rng, reasons)
+  patterns = List.filled_by(1 + rng.below(3), _ => some_patterns[rng.below(some_patterns.size)])
+  top = if rng.below(3) == 0 { 1 + rng.below(3) } else { Int.max_value() }
+  expected = Report { model, tick: 250, top, patterns }
+  input = model.text(expected.tick)
+  options = "--rounds 2 --top {top}" + patterns.map(pattern => " --join '{pattern}'").join("")
+  summary = expected.summary(2)
+  culprits = expected.culprits(2)
+  with_tool(() => {
+    expect run_command(options, input: input) == CommandResult { stdout: summary }
+    expect run_command("--culprits {options}", input: input) == CommandResult { stdout: culprits }
+  })
+
+  summary + culprits
+}
+
+test "every byte of the joined reports is as the model has it" (seed: u64) with scenarios {
+  _ = compare_joins_on_random_log(seed)
+}
+
+test "the random logs reach every kind of joined row" with scenarios {
+  reports = List.filled_by(60, seed => compare_joins_on_random_log(u64(seed)))
+  for wording in [
+    "broken assumption: ab*ba (",
+    "stated reason: ab* (",
+    "(1 name)",
+    "(3 names)",
+    "names)\n  and ",
+    "  3  broken assumption: * (",  // More loops are unsettled than there are functions.
+  ] {
+    expect reports.any(report => report.contains(wording))
+  }
+}
+
+// The lines of a report, without the blanks that line up its columns.
+fn unaligned_lines(report: Str) -> List<Text> {
+  report.lines().map(line => line.words().list().join(" "))
+}
+
+test "joining takes away only the rows that match, and changes no other line" (seed: u64)
+    with scenarios {
+  var rng = random.new(seed)
+  input = Model.random(edit rng, alike_reasons).text(250)
+  options = each("--rounds 2", "--rounds 2 --culprits")
+  with_tool(() => {
+    plain = unaligned_lines(run_command(options, input: input).stdout)
+    joined = unaligned_lines(run_command("{options} --join 'abb*'", input: input).stdout)
+    expect joined.filter(line => not line.contains(": abb* ("))
+      == plain.filter(line => not (line.contains(": abb") and line[0].is_digit()))
+  })
+}

@@ -13,7 +13,7 @@ import ./waste
 
 const functions: List<Text> = ["f", "g"]
 const inlined_functions: List<Text> = ["f", "g", "h", "i"]
-const reasons: List<Text> = ["a", "b", "c"]  // for assumptions and stated reasons alike
+const plain_reasons: List<Text> = ["a", "b", "c"]
 
 // One `inline` line, and the function that it copied.
 pub data Step { line: Int, function: Text }
@@ -47,6 +47,7 @@ pub fn Version.route(self) -> Text {
 pub data Line { at: Int, event: Text, fault: Text? = none }
 
 pub data Model {
+  reasons: List<Text> = plain_reasons,  // for assumptions and discards alike, but "c" retires
   lines: List<Line> = [],
   versions: List<Version> = [],
   now: Int = 0,
@@ -91,7 +92,7 @@ fn Model.step(edit self, edit rng: random.Rng, planned_kind: Int?) -> (Text, Tex
   line = @lines.size + 1
   @now += rng.below(2)
   new_id = "c{line}"
-  reason = reasons[rng.below(if planned_kind is none { 3 } else { 2 })]
+  reason = @reasons[rng.below(if planned_kind is none { @reasons.size } else { 2 })]
   kind = if @versions.is_empty() { rng.below(5) } else { planned_kind else rng.below(16) }
   if kind < 3 {
     function = functions[rng.below(2)]
@@ -189,8 +190,8 @@ fn Model.slip(self, edit rng: random.Rng) -> Line? {
 const round_kinds = [0, 8, 5, 5, 9, 12, 3]
 
 // Makes up a whole log. Loops are rare by chance, so half the logs mostly go round and round.
-pub fn Model.random(edit rng: random.Rng) -> Model {
-  var model = Model { now: rng.below(10) }
+pub fn Model.random(edit rng: random.Rng, reasons: [Text] = plain_reasons) -> Model {
+  var model = Model { reasons, now: rng.below(10) }
   goes_round = rng.below(2) == 0
   length = rng.below(150) + if goes_round { 70 } else { 0 }
   for index in 0..length {
@@ -314,7 +315,7 @@ fn Model.findings(self, min_rounds: Int) -> List<Text> {
     }
   }
 
-  for trigger in reasons
+  for trigger in @reasons
       .map(name => Frozen.of(name))
       .flat_map(name => [Trigger.broken(name), Trigger.stated(name)]) {
     group = @versions.filter(each => each.trigger == trigger)

@@ -3,7 +3,7 @@
 import ./model { Model, Version, round_times, waste_of }
 import ./run { Trigger }
 
-pub data Report { model: Model, tick: Int, top: Int = Int.max_value() }
+pub data Report { model: Model, tick: Int, top: Int = Int.max_value(), patterns: List<Text> = [] }
 
 // One entry of a list in the report, and the number that it's ranked by.
 data Ranked<T> { weight: Int, item: T }
@@ -70,6 +70,42 @@ fn Report.functions(self) -> List<Text> { distinct(@model.versions.map(each => e
 
 fn Report.triggers(self) -> List<Trigger> {
   distinct(@model.versions.filter_map(each => each.trigger))
+}
+
+// Tries each part of the name in place of the `*`.
+fn fits(name: Str, pattern: Str) -> Bool {
+  for from in 0..=name.size {
+    for to in from..=name.size {
+      if pattern.replace("*", name[from..to]) == name { return true }
+    }
+  }
+
+  false
+}
+
+// One row of a table of triggers, and all the versions that its triggers discarded.
+data TriggerRow { title: Text, versions: List<Version> }
+
+fn Report.title(self, trigger: Trigger) -> Text {
+  :broken(name) | :stated(name) = trigger
+  position = @patterns.find_where(pattern => fits(name, pattern)) else return trigger_text(trigger)
+  names = @triggers().count(other => {
+    :broken(other_name) | :stated(other_name) = other
+    (other is :broken(_)) == (trigger is :broken(_))
+      and @patterns.find_where(pattern => fits(other_name, pattern)) == position
+  })
+
+  kind = if trigger is :broken(_) { "broken assumption" } else { "stated reason" }
+  "{kind}: {@patterns[position]} ({counted(names, "name")})"
+}
+
+fn Report.trigger_rows(self) -> List<TriggerRow> {
+  distinct(@triggers().map(trigger => @title(trigger))).map(title => {
+    triggers = @triggers().filter(trigger => @title(trigger) == title)
+    versions =
+      @model.versions.filter(each => each.trigger is some(trigger) and triggers.has(trigger))
+    TriggerRow { title, versions }
+  })
 }
 
 fn Report.compile_time(self, version: Version) -> Int {
@@ -155,17 +191,11 @@ fn Report.loops_section(self, min_rounds: Int, has_settled: Bool) -> Text? {
 }
 
 fn Report.triggers_table(self) -> Text {
-  rows = @triggers().map(trigger => {
-    group = @model.versions.filter(each => each.trigger == trigger)
+  rows = @trigger_rows().map(row => {
+    group = row.versions
     times = distinct(group.map(each => each.end_line)).size
     functions = distinct(group.map(each => each.function)).size
-    item: List<Text> = [
-      @ms(waste_of(group)),
-      "{times}",
-      "{group.size}",
-      "{functions}",
-      trigger_text(trigger),
-    ]
+    item: List<Text> = [@ms(waste_of(group)), "{times}", "{group.size}", "{functions}", row.title]
     Ranked { weight: waste_of(group), item }
   })
 
@@ -250,13 +280,13 @@ pub fn Report.culprits(self, min_rounds: Int) -> Text {
   text.add("{retired} ms followed retirements and {discarded} ms followed discards.\n\n")
   if @triggers().is_empty() { return "{text}Culprits: none\n" }
 
-  rows = @triggers().map(trigger => {
-    versions = @model.versions.filter(each => each.trigger == trigger)
-    slow = ticks.count(tick => tick is some(version) and version.trigger == trigger)
+  rows = @trigger_rows().map(row => {
+    versions = row.versions
+    slow = ticks.count(tick => versions.any(each => tick?.id == each.id))
     times = distinct(versions.map(each => each.end_line)).size
     functions = distinct(versions.map(each => each.function))
-    unsettled = functions.count(function => {
-      own = versions.filter(each => each.function == function)
+    unsettled = distinct(versions.map(each => (each.function, each.trigger))).count(cause => {
+      own = versions.filter(each => (each.function, each.trigger) == cause)
       @loop_outcome(own, min_rounds) is some(outcome) and outcome != "settled"
     })
 
@@ -266,7 +296,7 @@ pub fn Report.culprits(self, min_rounds: Int) -> Text {
       "{times}",
       "{functions.size}",
       "{unsettled}",
-      trigger_text(trigger),
+      row.title,
     ]
     CostRow { slow, versions, cells }
   })
