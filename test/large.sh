@@ -104,6 +104,14 @@ check '
 rerun $(awk 'BEGIN { for (i = 0; i < 10000; i++) print "-t", "reason" i }')
 expect_text "Cost of stated reason: reason9999"
 
+# All of those reasons share one row, and then ten thousand patterns share them out.
+rerun --join 'reason*'
+expect_text "never settle: $((size / 3)) " "1  stated reason: reason* ($((size / 3)) names)"
+rerun --culprits --join 'reason*'
+expect_text "$((size / 3))  stated reason: reason* ($((size / 3)) names)"
+rerun --culprits $(awk 'BEGIN { for (i = 0; i < 10000; i++) printf "--join=*%04d\n", i }')
+expect_text "stated reason: *9999 (" "stated reason: reason999"
+
 # Every compilation depends on two names of 4 MB, so copying or hashing them for each would take far
 # too long. The histories are left out, since they print those names in every row.
 awk -v n="$size" 'BEGIN {
@@ -117,3 +125,7 @@ timeout 20 "$PROGRAM" log > report
 head -3 report | tr -d , | grep -F "wasted in $size discards" > /dev/null
 timeout 20 "$PROGRAM" --culprits log > report
 expect_text "Functions were slow for 0.001 ms" "Culprits most slow time first"
+timeout 20 "$PROGRAM" --join 'x*x' log > report
+expect_text "broken assumption: x*x (1 name)"
+timeout 20 "$PROGRAM" --culprits --join 'x*x' log > report
+expect_text "broken assumption: x*x (1 name)"
