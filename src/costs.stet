@@ -97,11 +97,49 @@ pub fn by_trigger(groups: [Group], charges: [Charge]) -> List<Cost<Trigger>> {
 
 // Returns the cost of each row that the patterns made, worst first.
 pub fn by_row(rows: [Row], charges: [Charge], patterns: [Pattern]) -> List<Cost<Label>> {
+  proved require every i in 0..rows.size {
+    every j in 0..i { rows[i].label != rows[j].label }
+  }
+
+  proved require every charge in charges {
+    charge.cause is not :discard(_, _)
+      or any row in rows { label_of_charge(charge, patterns) == some(row.label) }
+  }
+
+  claim has_own_charges(result, charges, charge => label_of_charge(charge, patterns))
+  claim result.size == rows.size and every row in rows {
+    any cost in result { cost.key == row.label and cost.discards == row.discards }
+  }
+
+  claim every cost in result { cost.waste == cost.discards.sum(discard => discard.waste) }
+  claim result.sum(cost => cost.slow_time)
+      == time_of(charges.filter(charge => charge.cause is :discard(_, _))) by {
+    shares_add_up(
+      result,
+      charges,
+      charge => label_of_charge(charge, patterns),
+      charge => charge.cause is :discard(_, _),
+    )
+  }
+
   charged = charges.group_by(charge => label_of_charge(charge, patterns))
-  ranked(rows.map(row => cost_of(row.label, row.discards, charged.get(some(row.label)) else [])))
+  costs = rows.map(row => cost_of(row.label, row.discards, charged.get(some(row.label)) else []))
+  prove every cost in costs {
+    cost.charges == charges.filter(charge => label_of_charge(charge, patterns) == some(cost.key))
+  } by {
+    lookup_is_filter(charges, charge => label_of_charge(charge, patterns), charged, some(cost.key))
+  }
+
+  ranked(costs)
 }
 
 fn label_of_charge(charge: Charge, patterns: [Pattern]) -> Label? {
+  claim if charge.cause is :discard(trigger, _) {
+    result == label_of(trigger, patterns)
+  } else {
+    result is none
+  }
+
   label_of(try charge.trigger(), patterns)
 }
 
