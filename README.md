@@ -13,6 +13,7 @@ slow running that they cause, and traces each one through the copies that spread
     tmp/main examples/shop.txt --top 20               # only the first 20 of each table and list
     tmp/main examples/shop.txt --culprits             # what to fix first
     tmp/main examples/shop.txt --trigger NAME         # what one trigger cost, and where
+    tmp/main examples/shop.txt --join '* is constant' # one row for all the triggers that match
 
 ```
 The log covers 2,000.000 ms, with 14 compilations of 4 functions.
@@ -109,6 +110,31 @@ reason, you get both reports, the assumption's first. Write one that begins with
 - Culprits, and a trigger's functions, go by slow time, most first, then by waste, most first, then
   by the earliest `compile` line among their discards.
 
+## Joining a family of triggers
+Triggers often differ only in a class or an address. `--join PATTERN` gives those that match one
+row, in place of their own, in the summary's table of discards by trigger and in `--culprits`. This
+is from `--culprits --join 'class * has no subclass'`, on a log in which three classes got one:
+
+```
+Culprits, most slow time first
+  slow ms  wasted ms  times  functions  unsettled  trigger
+   57.000     30.000      3          2          0  broken assumption: class * has no subclass (3 names)
+   40.000     25.000      1          1          0  broken assumption: CONFIG is constant
+```
+
+- PATTERN has exactly one `*`, which stands for any text, even none. The rest stands for itself,
+  with case, and the whole name must match. So `ab*ba` matches `abba`, but not `aba` or `abbas`.
+  Quote it for the shell, and write one that begins with a dash as `--join='-PATTERN'`.
+- The row says how many of the matching names discarded something. Its figures cover all of them,
+  and *functions* counts each function once. Assumptions share one row, and stated reasons another.
+- It's ranked by its own figures, like any other row, and counts as one for `--top`.
+- The option can be repeated, and a name goes with the first pattern that it matches. A pattern
+  that's left with no names has no row.
+- **Loops aren't joined.** Discards for different names never make one loop, and a joined row's
+  *unsettled* adds up its names' loops, so it can be more than its *functions*.
+- A pattern with no `*`, or with several, exits with 2. So does `--join` with `--trigger`,
+  `--function` or `--histories`.
+
 ## The log
 The format is this program's own, so a runtime's log needs converting to it. All installed code
 counts as fast, so **a log must leave out baseline compilations.** With them, a function that the
@@ -168,9 +194,9 @@ That rule for settling has three limits:
 
 ## What's proved, and what's tested
 The proofs start at the events that were read from the log's lines, and stop at the histories,
-groups, loops, charges and routes that the reports are written from. They cover every call that
-returns. src/replay_rules.stet, src/loop_rules.stet, src/charge_rules.stet and src/routes.stet have
-the main definitions.
+groups, rows, loops, charges and routes that the reports are written from. They cover every call
+that returns. src/replay_rules.stet, src/loop_rules.stet, src/charge_rules.stet, src/routes.stet and
+src/joins.stet have the main definitions.
 
 **Proved**
 - *What code relies on.* An `assume` line adds its assumption to the compilation that its id belongs
@@ -199,8 +225,14 @@ the main definitions.
   stopped or is still going, are as described above.
 - *Charges.* Every slow moment of every function is charged exactly once, to the cause that's
   described above, and no other moment is charged. Warm-up, retirements and discards add up exactly
-  to the histories' slow time. Each culprit has the charges of its own trigger, and the culprits add
-  up to the discards' share. A trigger's lines add up to its slow time, and so do its functions.
+  to the histories' slow time. Each culprit has the charges of its own trigger, or of those that
+  were joined in it, and the culprits add up to the discards' share. A trigger's lines add up to its
+  slow time, and so do its functions.
+- *Joins.* A text is a pattern exactly when it has one `*`, and it matches a name exactly when some
+  text in place of the `*` gives that name. A trigger goes with the first pattern that it matches,
+  and assumptions never share a row with stated reasons. Each row has all the discards of its
+  triggers and no others, and the rows' waste adds up to the groups'. A trigger that matches no
+  pattern keeps its own row, with the same discards and charges.
 - *Routes.* Each `inline` line records one copy, with its function and its host, and no other line
   does. A route begins with the discarded compilation's function and names only those copies, each
   directly inside the one before. That it's the right route is only tested.
@@ -211,7 +243,10 @@ the main definitions.
 - The function that's named in "made in its copy of", and the wording of a refusal or a warning.
 - That a route goes all the way to the copy that made the assumption, and which route and which
   discard are chosen when there are several.
-- For culprits and triggers: each row's discards, waste and loops, and looking up NAME.
+- For culprits and triggers: each row's counts and loops, the discards and waste in `--trigger`'s
+  report, and looking up NAME.
+- A joined row's name and its count of names, which options `--join` is refused with, and that it
+  changes nothing outside the two tables.
 - That a sound log gets a report wherever it's cut, and that nothing panics on the way.
 - That the command hands each step the last one's result and the right options.
 - That a long name is stored once, however many compilations depend on it.
@@ -228,4 +263,5 @@ indexes wherever they aren't proved.
 The whole run and its report are kept in memory. Logs of three million compilations (260 to 390 MB)
 took 4 to 17 seconds and up to 4 GB. A history prints a discard's trigger in each row, and a route
 names every copy on the way, so with very long names or chains of copies a report can be much larger
-than the log. With `--top`, only the routes that are shown are put together.
+than the log. With `--top`, only the routes that are shown are put together. The patterns of `--join`
+are tried one by one, so thousands of them slow down a large log.
