@@ -193,49 +193,52 @@ That rule for settling has three limits:
 - *A coarse clock.* If all the rounds have the same time, one fast microsecond settles the loop.
 
 ## What's proved, and what's tested
-The proofs start at the events that were read from the log's lines, and stop at the histories,
-groups, rows, loops, charges and routes that the reports are written from. They cover every call
-that returns. src/replay_rules.stet, src/loop_rules.stet, src/charge_rules.stet, src/routes.stet and
-src/joins.stet have the main definitions.
+The proofs cover the analysis. Reading an event from a line's text, and writing the results out as a
+report, are only tested. The proofs don't rule out a crash. Their main definitions are in
+src/replay_rules.stet, src/loop_rules.stet, src/charge_rules.stet, src/routes.stet and
+src/joins.stet.
 
 **Proved**
 - *What code relies on.* An `assume` line adds its assumption to the compilation that its id belongs
-  to. Copying compiled code adds all that the original relies on, through any depth of copies. A
-  break takes that one assumption from everyone. Nothing else changes what any compilation relies
-  on.
-- *Fates.* A break discards every live compilation that relies on the assumption, and changes no
-  other. An `install`, `discard` or `retire` changes only the compilation that it names. Each takes
-  effect at its own line's time, and once code is discarded or retired, no line changes its fate.
-  The breaks are counted right, and so are those that discarded nothing.
-- *Faulty logs.* An event is refused if it contradicts the earlier ones, and for no other reason.
-  Apart from a last line that's left out, every event is applied, up to the first line that's
-  malformed or refused. That line's number is the one that's blamed, no report is printed, and the
-  exit code is 1.
-- *Cut-off logs.* Unless it reads as `end`, a line with no LF is never applied, and is refused only
-  for a CR in its middle. A line with an LF is never left out. A line that's left out gets a
-  warning, and no other line does.
+  to. Copying compiled code adds all that the original relies on, through any depth of copies. Once
+  an assumption breaks, nothing relies on it until it's made again. Nothing else changes what any
+  compilation relies on.
+- *What's discarded.* A break discards every live compilation that relies on the assumption, and
+  changes no other. An `install`, `discard` or `retire` changes only the compilation that it names.
+  Each takes effect at its own line's time, and once code is discarded or retired, no line changes
+  when or why. The breaks are counted right, and so are those that discarded nothing.
+- *Faulty logs.* The first line that's malformed or refused is the one that's blamed. No report is
+  printed, and the exit code is 1. A well-formed event is refused exactly when it:
+  - goes back in time, or comes after `end`
+  - introduces an id twice, or uses one that's unknown
+  - names an inlined copy where a compilation is needed
+  - installs code twice, or adds an assumption or a copy to installed code
+  - copies code that isn't installed, or that relied on an assumption that has since broken.
+- *Cut-off logs.* Every event on a line with an LF counts, up to the first fault. Unless it reads as
+  `end`, a line with no LF never counts, and is refused only for a CR in its middle. A line that's
+  left out gets a warning, and no other line does.
 - *Histories.* Each compiled function has one history, with all its compilations. Its stretches run
   from its first `compile` to the end of the log with no gaps or overlaps, and are fast exactly
   while it has live, installed code.
-- *Waste.* Each trigger has one group, with all its discards and no others. The groups' waste adds
-  up to exactly the compiling time of the discarded compilations.
+- *Waste.* Each discard is counted once, under its own trigger. The triggers' waste adds up to
+  exactly the compiling time of the discarded compilations.
 - *Loops.* A loop has all the discards of one function for one trigger, and no others. No two loops
   share a discard, so their waste never adds up to more than the total. A function and a trigger
   make a loop exactly when they have enough rounds. The rounds, and whether the loop has settled,
   stopped or is still going, are as described above.
 - *Charges.* Every slow moment of every function is charged exactly once, to the cause that's
   described above, and no other moment is charged. Warm-up, retirements and discards add up exactly
-  to the histories' slow time. Each culprit has the charges of its own trigger, or of those that
-  were joined in it, and the culprits add up to the discards' share. A trigger's lines add up to its
-  slow time, and so do its functions.
+  to the histories' slow time. A culprit's slow time is just what's charged to its trigger, or to
+  its joined triggers, and the culprits add up to the slow time that followed discards. In
+  `--trigger`, the slow times by line add up to the trigger's, and so do those by function.
 - *Joins.* A text is a pattern exactly when it has one `*`, and it matches a name exactly when some
   text in place of the `*` gives that name. A trigger goes with the first pattern that it matches,
   and assumptions never share a row with stated reasons. Each row has all the discards of its
-  triggers and no others, and the rows' waste adds up to the groups'. A trigger that matches no
-  pattern keeps its own row, with the same discards and charges.
-- *Routes.* Each `inline` line records one copy, with its function and its host, and no other line
-  does. A route begins with the discarded compilation's function and names only those copies, each
-  directly inside the one before. That it's the right route is only tested.
+  triggers and no others, so joining doesn't change the total waste. A trigger that matches no
+  pattern keeps its own row, with the same discards and slow time.
+- *Routes.* A route begins with the discarded function. After that it names only copies that the
+  log's `inline` lines made, each directly inside the one before. That it's the right route is only
+  tested.
 
 **Only tested**
 - Splitting the input into lines with their endings, and reading a line: which lines are blank,
@@ -243,11 +246,12 @@ src/joins.stet have the main definitions.
 - The function that's named in "made in its copy of", and the wording of a refusal or a warning.
 - That a route goes all the way to the copy that made the assumption, and which route and which
   discard are chosen when there are several.
-- For culprits and triggers: each row's counts and loops, the discards and waste in `--trigger`'s
-  report, and looking up NAME.
+- The columns *times*, *discards*, *functions*, *unsettled* and *loop*, including that a joined row
+  counts each function once.
+- The waste in `--trigger`'s report, its count of discards, and looking up NAME.
 - A joined row's name and its count of names, which options `--join` is refused with, and that it
   changes nothing outside the two tables.
-- That a sound log gets a report wherever it's cut, and that nothing panics on the way.
+- That a sound log gets a report wherever it's cut, and that nothing crashes on the way.
 - That the command hands each step the last one's result and the right options.
 - That a long name is stored once, however many compilations depend on it.
 - All of the reports' text: the totals and columns that are added up for it, which section a loop is
