@@ -44,3 +44,50 @@ behave as README.md says.
   test/large.sh, or if the name has 4 KB.
 - As README.md warns, 1,000 patterns took `--culprits` from 4 s to 10 s on a million compilations,
   and a chain of 5,000 copies (a 311 KB log) gave 95 MB of routes.
+
+## 2027-01-07, at 91f3923: a second review, no bug found
+
+### What was tried
+All of it was run through the built program, and was chosen to add to the review above.
+- The whole summary and `--histories` agree byte for byte with a new model on 6,024 random logs, 24
+  of them with up to 400,000 events. That covers the loops, "made in its copy of", the timeline and
+  the order of ties in long tables.
+- Every Unicode character but CR and LF, in names and ids. No control character or direction override
+  reached the summary, `--histories` or `--culprits`. Also names that look like events, and long ids.
+- UTF-16, Latin-1, CR endings and the same log twice are refused. A fault on line 4,400,000,031 is
+  given its right number.
+- Input or output that stalls for 400 s, a named pipe, non-blocking pipes and a terminal give the
+  whole report. A signal that ends the run, a reset socket and a limit on the output's size never
+  exit with 0.
+- A large log that's appended to, renamed over or deleted while it's read gives the report of the
+  log as it was opened. One that's emptied exits with 2.
+- Ten more shapes of large log, of up to 400,000 compilations and 700 MB, such as eight copies in
+  each compilation, 400,000 live versions and long names that differ only in the middle. Time grew
+  about in line with size, and the slowest report took 7 s.
+
+### For the owner to decide
+None of these breaks a written rule, but each gives a misleading answer with no warning. The first
+matters most.
+
+5. **Functions that share a name are taken for one, and README.md doesn't say so.** Runtimes often
+   log `<anonymous>`, or overloads under one name. Three such functions, each compiled and discarded
+   once for `wrong map`, one after another, are reported as a loop that never settles. And if two are
+   installed, and `invalidate A` discards one at 1 ms of a 60 s log, A is charged 0 ms. With different
+   names it's charged 59,999 ms. Should README.md tell those who convert logs to make names unique?
+6. **A loop can be "settled" though its function is slow for the rest of the run.** `invalidate A`
+   discards `f` at 5, 15 and 25 ms. It's installed again at 31 ms, discarded at 52 ms for
+   `too many recompiles`, and never compiled again in a 60 s log. The summary says "Loops that never
+   settle: none", though `f` was fast for 33 ms in all. Only the table of functions shows that.
+7. **Retiring an unfinished recompilation clears the culprit.** A breaks at 2 ms and discards `f`.
+   A new `compile` at 3 ms gets a `retire` at 4 ms, with no `install`, and the log ends at 60 s.
+   `--culprits` charges A 2 ms, and retirements 59,996 ms, which no row shows. That's the rule that
+   was asked for, but a converter could well log a canceled compilation this way.
+8. **A filter in front of the command defeats the rule for cut-off lines.** `grep` and `awk` add the
+   missing LF. Take a log that's cut at `invalidate shape 1`, on the way to `shape 12`, and pipe it
+   through `grep -v '^#'`. The code that relied on `shape 1` is reported as discarded. The program
+   can't tell, but every real log goes through a converter. Should README.md say that a converter
+   must leave out such a line?
+9. **With no `end` line, a loop whose recovery is the last event never settles.** `f` is discarded
+   at 50, 150 and 250 ms, and installed for good at 301 ms. An hour later the live or crashed run's
+   log still says "still going", since its clock stops at 301 ms. Adding `3600000000 end` settles it.
+   README.md gives both rules, but the report doesn't say that the log had no `end`.
