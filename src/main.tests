@@ -1115,3 +1115,61 @@ test "joining takes away only the rows that match, and changes no other line" (s
       == plain.filter(line => not (line.contains(": abb") and line[0].is_digit()))
   })
 }
+
+test "a canceled recompilation doesn't clear the culprit" with scenarios {
+  input = """
+    0 compile 1 f
+    0 assume 1 A
+    1000 install 1
+    2000 invalidate A
+    3000 compile 2 f
+    4000 retire 2
+    60000000 end
+
+    """
+  stdout = """
+    Functions were slow for 59,999.000 ms in all.
+    Of that, 1.000 ms was warm-up, 0.000 ms followed retirements and 59,998.000 ms followed discards.
+
+    Culprits, most slow time first
+         slow ms  wasted ms  times  functions  unsettled  trigger
+      59,998.000      1.000      1          1          0  broken assumption: A
+
+    """
+  with_tool(() => {
+    expect run_command("--culprits", input: input) == CommandResult { stdout }
+  })
+}
+
+test "a retirement is charged only after an install, but a discard always is" with scenarios {
+  input = """
+    0 compile 1 f
+    0 compile 2 g
+    0 compile 3 h
+    1000 retire 1
+    1000 install 1
+    2000 install 2
+    2000 retire 2
+    3000 install 3
+    10000 discard 3 wrong map
+    11000 compile 4 h
+    15000 discard 4 too large
+    20000 compile 5 h
+    21000 retire 5
+    100000 end
+
+    """
+  stdout = """
+    Functions were slow for 293.000 ms in all.
+    Of that, 105.000 ms was warm-up, 98.000 ms followed retirements and 90.000 ms followed discards.
+
+    Culprits, most slow time first
+      slow ms  wasted ms  times  functions  unsettled  trigger
+       85.000      4.000      1          1          0  stated reason: too large
+        5.000      3.000      1          1          0  stated reason: wrong map
+
+    """
+  with_tool(() => {
+    expect run_command("--culprits", input: input) == CommandResult { stdout }
+  })
+}
