@@ -23,25 +23,34 @@ pub spec fn charges_once(charges: [Charge], history: History) -> Bool {
   }
 }
 
+// Whether it was retired before any line installed it. That slowed nothing, so it's never a cause.
+pub spec fn is_canceled(compilation: Compilation) -> Bool {
+  compilation.fate is :retired(mark)
+    and not (compilation.installed is some(installed) and installed.line < mark.line)
+}
+
 pub spec fn has_ended_by(compilation: Compilation, at: Int) -> Bool {
   compilation.fate is :retired(mark) | :discarded(mark, _, _) and mark.at <= at
 }
 
-// Whether none of the compilations ended after the mark, up to that time.
+// Whether only canceled compilations ended after the mark, up to that time.
 pub spec fn is_latest(mark: Mark, compilations: [Compilation], at: Int) -> Bool {
   mark.at <= at and every each in compilations {
-    if each.fate is :retired(other) | :discarded(other, _, _) and other.at <= at {
+    if each.fate is :retired(other) | :discarded(other, _, _)
+        and other.at <= at
+        and not is_canceled(each) {
       other.at < mark.at or (other.at == mark.at and other.line <= mark.line)
     }
   }
 }
 
-// Whether the cause is the latest line, up to that time, that ended one of the compilations.
+// Whether the cause is the latest line, up to that time, that ended one of the compilations and
+// didn't just cancel it.
 pub spec fn is_cause_at(cause: Cause, compilations: [Compilation], at: Int) -> Bool {
   match cause {
-    :warm_up => every each in compilations { not has_ended_by(each, at) }
+    :warm_up => every each in compilations { is_canceled(each) or not has_ended_by(each, at) }
     :retirement => any each in compilations {
-      each.fate is :retired(mark) and is_latest(mark, compilations, at)
+      each.fate is :retired(mark) and not is_canceled(each) and is_latest(mark, compilations, at)
     }
     :discard(trigger, mark) => is_latest(mark, compilations, at) and any each in compilations {
       each.fate is :discarded(ended, reason, _) and ended == mark and reason == trigger

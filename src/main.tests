@@ -1173,3 +1173,31 @@ test "a retirement is charged only after an install, but a discard always is" wi
     expect run_command("--culprits", input: input) == CommandResult { stdout }
   })
 }
+
+// After some lines, starts and cancels one more compilation of a function that's already begun.
+fn with_canceled_compilations(model: Model, edit rng: random.Rng) -> Text {
+  var input = ""
+  for index, line in model.lines {
+    if line.fault is not none { continue }
+
+    input.add("{line.at} {line.event}\n")
+    begun = model.versions.filter(each => each.start_line <= index + 1)
+    version = rng.choice(begun) else continue
+    if line.event == "end" or rng.below(4) > 0 { continue }
+
+    input.add("{line.at} compile x{index} {version.function}\n{line.at} retire x{index}\n")
+    if rng.below(2) == 0 { input.add("{line.at} install x{index}\n") }
+  }
+
+  input
+}
+
+test "retiring code that was never installed moves no charge" (seed: u64) with scenarios {
+  var rng = random.new(seed)
+  model = Model.random(edit rng)
+  input = with_canceled_compilations(model, edit rng)
+  with_tool(() => {
+    expect run_command("--culprits", input: input)
+      == run_command("--culprits", input: model.text(1))
+  })
+}

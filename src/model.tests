@@ -34,6 +34,7 @@ pub data Version {
   installed: Int? = none,
   ended: Int? = none,
   end_line: Int = 0,
+  is_canceled: Bool = false,  // retired while it wasn't yet installed
   trigger: Trigger? = none,
   through: Text? = none,
   steps: List<Step> = [],  // the copies on the route of its discard
@@ -58,6 +59,7 @@ fn Version.end(edit self, at: Int, line: Int, take trigger: Trigger?) {
   if @ended is not none { return }
   @ended = at
   @end_line = line
+  @is_canceled = trigger is none and @installed is none
   @trigger = trigger
 }
 
@@ -268,10 +270,12 @@ pub fn Model.is_fast(self, function: Str, at: Int) -> Bool {
   )
 }
 
-// A version that was ended by the function's latest such line, up to that time.
+// A version that was ended by the function's latest such line, up to that time. Canceled versions
+// don't count.
 pub fn Model.last_ended(self, function: Str, at: Int) -> Version? {
   copy @versions
     .filter(each => each.function == function and each.ended is some(ended) and ended <= at)
+    .filter(each => not each.is_canceled)
     .max_by(each => each.end_line)
 }
 
