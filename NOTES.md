@@ -23,6 +23,7 @@
 11. `--join` changes only the rows of the summary's table of triggers and of `--culprits`. Each
     discard, and the slow time that's charged to it, is in exactly one row.
 12. A trigger that matches no pattern keeps its own row, with the same figures.
+13. Retiring code that was never installed moves no charge.
 
 ## Other rules
 - Events with equal times happen in the order of their lines.

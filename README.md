@@ -98,9 +98,11 @@ reason, you get both reports, the assumption's first. Write one that begins with
 - **Slow time is elapsed time, summed over functions, whether or not they were called.** So it can
   be longer than the log, and a function that's no longer used can rank high.
 - Each slow moment is **charged** to the latest line, up to then, that ended one of that function's
-  compilations, installed or not. A discard's charge goes to its trigger, and a retirement's to
-  retirements. Before any such line it's warm-up. Lines with equal times count in their order, and
-  discarding or retiring code that had already ended changes nothing.
+  compilations. A discard's charge goes to its trigger, even if the code was unfinished. A
+  retirement's goes to retirements, but retiring code that no earlier line installed takes no
+  charge, since it slowed nothing. Before any line that takes the charge, it's warm-up. Lines with
+  equal times count in their order, and discarding or retiring code that had already ended changes
+  nothing.
 - A **route** shows how the code came to rely on the assumption when it broke. It lists the
   function, and then every copy, compiled or from source, down to the one that made the assumption.
   For a stated reason it's just the function. It's the route of the function's last discard for this

@@ -1,5 +1,5 @@
 // Charges each moment in which a function is slow to the line that last ended one of its
-// compilations.
+// compilations. Retiring code that was never installed doesn't count, since it slowed nothing.
 part charge_rules
 
 import ./history { History, Stretch, are_in_order }
@@ -90,7 +90,11 @@ fn charges_of(history: History) -> List<Charge> {
 fn ending_of(compilation: Compilation) -> Ending? {
   match compilation.fate {
     :live => none
-    :retired(mark) => Ending { mark, cause: :retirement }
+    :retired(mark) => {
+      // An `install` may still follow the `retire`, even at the same time.
+      installed = try compilation.installed
+      if installed.line < mark.line { Ending { mark, cause: :retirement } } else { none }
+    }
     :discarded(mark, trigger, _) => Ending { mark, cause: :discard(trigger, mark) }
   }
 }

@@ -15,10 +15,10 @@ fn charged(text: Str) -> Text {
     .join(", ")
 }
 
-test "a function warms up until it's fast, or until a compilation of it ends" {
+test "a function warms up until it's fast, or until a compilation of it is discarded" {
   expect charged("1 compile 1 f; 3 install 1; 9 end") == "f 1-3 warm-up"
   expect charged("1 compile 1 f; 9 end") == "f 1-9 warm-up"
-  expect charged("1 compile 1 f; 3 retire 1; 9 end") == "f 1-3 warm-up, f 3-9 retirement"
+  expect charged("1 compile 1 f; 3 discard 1 x; 9 end") == "f 1-3 warm-up, f 3-9 x on line 2"
   expect charged("1 compile 1 f; 1 install 1; 9 end") == ""
 }
 
@@ -28,9 +28,22 @@ test "a discard is charged until the function is fast again, and for no other fu
   ) == "f 2-6 x on line 4, g 1-9 warm-up"
 }
 
-test "code that was never installed takes over the charge when it ends" {
+test "code that was never installed takes over the charge when it's discarded" {
   expect charged("0 compile 1 f; 0 install 1; 2 discard 1 x; 3 compile 2 f; 5 discard 2 y; 9 end")
     == "f 2-5 x on line 3, f 5-9 y on line 5"
+}
+
+test "retiring code takes the charge only if an earlier line installed it" {
+  late_install = each("", "3 install 1", "5 install 1")
+  expect charged("1 compile 1 f; 3 retire 1; {late_install}; 9 end") == "f 1-9 warm-up"
+  expect charged("1 compile 1 f; 3 install 1; 3 retire 1; 9 end")
+    == "f 1-3 warm-up, f 3-9 retirement"
+}
+
+test "a canceled compilation leaves the charge where it was, even if it's discarded later" {
+  canceled = "3 compile 2 f; 4 retire 2; {each("", "5 discard 2 y")}; 9 end"
+  expect charged("0 compile 1 f; 0 install 1; 2 discard 1 x; {canceled}") == "f 2-9 x on line 3"
+  expect charged("0 compile 1 f; 0 install 1; 2 retire 1; {canceled}") == "f 2-9 retirement"
 }
 
 test "a discard costs nothing while another version runs" {
