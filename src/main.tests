@@ -207,6 +207,7 @@ test "the random logs reach every part of the reports" with scenarios {
     "made in its copy of",
     "still going",
     "stopped, but",
+    "outside any loop",
     "(in its copy of",
     "still compiling",
     "| ",
@@ -1296,5 +1297,22 @@ test "only discards outside any loop count toward many triggers" with scenarios 
     """
   with_tool(() => {
     expect run_command("--top 2", input: "{input}{at} end\n") == CommandResult { stdout }
+  })
+}
+
+// Five rounds always have three with one reason, or three reasons.
+test "a function that's discarded again and again is singled out, whatever the reasons" (seed: u64)
+    with scenarios {
+  var rng = random.new(seed)
+  kinds = 1 + rng.below(20)
+  reasons = List.filled_by(5 + rng.below(20), _ => "r{rng.below(kinds)}")
+  with_tool(() => {
+    lines = unaligned_lines(run_command("", input: discards_of_f(reasons.join(" "))).stdout)
+    before_triggers = lines.split_where(line => line.starts_with("Discards by trigger"))[0]
+    expect before_triggers.any(line => line == "f" or line.ends_with(" f"))
+
+    // Each discard wasted 1 ms, and none is told twice.
+    wastes = before_triggers.filter_map(line => line.cut('.').0.to_int())
+    expect 3 <= wastes.sum() <= reasons.size
   })
 }

@@ -131,6 +131,10 @@ pub fn Report.summary(self, min_rounds: Int) -> Text {
     text.add("\nLoops that settled: {settled}")
   }
 
+  if @many_triggers_table(min_rounds) is some(listed) {
+    text.add("\nDiscarded for many triggers, outside any loop\n{listed}")
+  }
+
   if not @triggers().is_empty() {
     text.add("\nDiscards by trigger, most waste first\n{@triggers_table()}")
   }
@@ -188,6 +192,28 @@ fn Report.loops_section(self, min_rounds: Int, has_settled: Bool) -> Text? {
   if entries.is_empty() { return none }
   shown = @first(ranked(entries)).join("") + @more(entries.size)
   "{entries.size}, wasting {@ms(entries.sum(each => each.weight))} ms\n{shown}"
+}
+
+fn Report.many_triggers_table(self, min_rounds: Int) -> Text? {
+  outside = @model.versions.filter(version => {
+    same_cause = @model.versions.filter(
+      each => each.function == version.function and each.trigger == version.trigger
+    )
+    version.trigger is not none and round_times(same_cause).size < min_rounds
+  })
+
+  var rows = List<Ranked<List<Text>>>()
+  for function in distinct(outside.map(each => each.function)) {
+    own = outside.filter(each => each.function == function)
+    triggers = distinct(own.map(each => each.trigger)).size
+    if triggers < min_rounds { continue }
+
+    item: List<Text> = [@ms(waste_of(own)), "{own.size}", "{triggers}", function]
+    rows.push(Ranked { weight: waste_of(own), item })
+  }
+
+  if rows.is_empty() { return none }
+  @top_grid("rrrl", ["wasted ms", "discards", "triggers", "function"], ranked(rows))
 }
 
 fn Report.triggers_table(self) -> Text {
