@@ -24,6 +24,7 @@
     discard, and the slow time that's charged to it, is in exactly one row.
 12. A trigger that matches no pattern keeps its own row, with the same figures.
 13. Retiring code that was never installed moves no charge.
+14. No discard is both in a loop and in the table of functions that are discarded for many triggers.
 
 ## Other rules
 - Events with equal times happen in the order of their lines.

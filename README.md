@@ -59,6 +59,21 @@ Only one of `--culprits`, `--trigger`, `--function` and `--histories` can be use
 `--top N` keeps the first N entries of each table and each list of loops, and totals and headings
 still count everything. It can't be used with `--function` or `--histories`.
 
+## Many triggers, but no loop
+A function that's discarded for a new reason each time, as when the reason holds an address, makes
+no loop. The summary tells of it just before its discards by trigger:
+
+```
+Discarded for many triggers, outside any loop
+  wasted ms  discards  triggers  function
+      8.000         4         4  f
+```
+
+- Only discards that are in no loop, settled or not, count. A function is listed if those have at
+  least `--rounds` different triggers.
+- Rows go by waste, most first, then by the earliest `compile` line among those discards.
+- `--top` shortens the table, and `--join` doesn't affect it. With no rows, it's left out.
+
 ## What to fix first, and where
 `--culprits` ranks the triggers by the slow time that's charged to them. *Unsettled* counts a
 trigger's loops that never settle.
@@ -197,8 +212,8 @@ That rule for settling has three limits:
 ## What's proved, and what's tested
 The proofs cover the analysis. Reading an event from a line's text, and writing the results out as a
 report, are only tested. The proofs don't rule out a crash. Their main definitions are in
-src/replay_rules.stet, src/loop_rules.stet, src/charge_rules.stet, src/routes.stet and
-src/joins.stet.
+src/replay_rules.stet, src/loop_rules.stet, src/churn.stet, src/charge_rules.stet, src/routes.stet
+and src/joins.stet.
 
 **Proved**
 - *What code relies on.* An `assume` line adds its assumption to the compilation that its id belongs
@@ -228,6 +243,8 @@ src/joins.stet.
   share a discard, so their waste never adds up to more than the total. A function and a trigger
   make a loop exactly when they have enough rounds. The rounds, and whether the loop has settled,
   stopped or is still going, are as described above.
+- *Many triggers.* A function is listed exactly when its discards outside any loop have enough
+  different triggers. It's listed once, with all of those discards and none that's in a loop.
 - *Charges.* Every slow moment of every function is charged exactly once, to the cause that's
   described above, and no other moment is charged. Warm-up, retirements and discards add up exactly
   to the histories' slow time. A culprit's slow time is just what's charged to its trigger, or to
@@ -248,8 +265,8 @@ src/joins.stet.
 - The function that's named in "made in its copy of", and the wording of a refusal or a warning.
 - That a route goes all the way to the copy that made the assumption, and which route and which
   discard are chosen when there are several.
-- The columns *times*, *discards*, *functions*, *unsettled* and *loop*, including that a joined row
-  counts each function once.
+- The columns *times*, *discards*, *triggers*, *functions*, *unsettled* and *loop*, including that a
+  joined row counts each function once.
 - The waste in `--trigger`'s report, its count of discards, and looking up NAME.
 - A joined row's name and its count of names, which options `--join` is refused with, and that it
   changes nothing outside the two tables.

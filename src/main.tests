@@ -729,6 +729,13 @@ test "a route is that of the last discard, and of several on its line, the one s
   })
 }
 
+test "a function that's discarded for many triggers can't control the terminal" with scenarios {
+  input = discards_of_f("a b c").replace(" f\n", " f\u{1b}\n")
+  with_tool(() => {
+    expect run_command("", input: input).stdout.contains("3         3  f\u{fffd}\n")
+  })
+}
+
 test "a trigger or a route can't control the terminal" with scenarios {
   input = "0 compile 1 f@\n0 inline 1 x g@\n0 assume x a@\n1 invalidate a@\n".replace("@", "\u{1b}")
   with_tool(() => {

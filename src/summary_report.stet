@@ -1,10 +1,11 @@
 // The report on a whole run, as text.
+import ./churn { Churn }
 import ./history { History, Speed, are_histories_of }
 import ./joins { Row }
 import ./loops { Loop, RoundCount }
 import ./patterns { Pattern }
 import ./run { Run }
-import ./waste { Group, count_functions, count_lines, total_waste }
+import ./waste { Group, count_functions, count_lines, count_triggers, total_waste }
 import ./wording {
   Top, count, describe, describe_row, millis, no_compilations, safe, shortened, top_table,
 }
@@ -34,6 +35,9 @@ pub fn render(
   if not settled.is_empty() {
     sections.push(loops_section("Loops that settled", settled, run, top))
   }
+
+  churning = churn.find(run, found, min_rounds)
+  if not churning.is_empty() { sections.push(churn_section(churning, top)) }
 
   if not groups.is_empty() {
     sections.push(triggers_section(joins.rows(groups, patterns), top))
@@ -87,6 +91,24 @@ fn loop_entry(found: Loop, run: Run) -> Text {
   }
 
   "  {safe(found.function)}\n{lines.map(line => "    {line}\n").join("")}"
+}
+
+fn churn_section(churning: [Churn], top: Top?) -> Text {
+  "Discarded for many triggers, outside any loop\n" + top_table(
+    [("wasted ms", :right), ("discards", :right), ("triggers", :right), ("function", :left)],
+    churning.sorted_by(each => -total_waste(each.discards)),
+    top,
+    churn_row,
+  )
+}
+
+fn churn_row(row: Churn) -> List<Text> {
+  [
+    millis(total_waste(row.discards)),
+    row.discards.size.with_commas(),
+    count_triggers(row.discards).with_commas(),
+    row.function,
+  ]
 }
 
 fn triggers_section(rows: [Row], top: Top?) -> Text {

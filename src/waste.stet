@@ -92,7 +92,7 @@ pub fn groups_by_trigger(run: Run) -> List<Group> {
   by_trigger.map((trigger, same) => Group { trigger, discards: same })
 }
 
-fn discards_in(run: Run) -> List<Discard> {
+pub fn discards_in(run: Run) -> List<Discard> {
   claim result == all_discards(run)
 
   run.compilations.filter_map(compilation => discard_of(compilation, run.end))

@@ -94,6 +94,16 @@ check '
 rerun -t a --top 1
 expect_text "and $((size - 1)) more" "still going  f"
 
+# One function is discarded for a new reason every time.
+check '
+  for (i = 1; i <= n; i++) { print i, "compile", i, "f"; print i, "discard", i, "guard at", i }
+' "never settle: none" "$size   $size  f"
+
+# A great many functions are each discarded for three reasons.
+check '
+  for (i = 0; i < n; i++) { print i, "compile", i, "f" int(i / 3); print i, "discard", i, i % 3 }
+' "3         3  f$((size / 3 - 1))"
+
 # One function has a great many short loops.
 check '
   for (i = 0; i < n; i++) {
