@@ -1420,3 +1420,67 @@ test "only a trigger with an unsettled loop warns that the log has no end line" 
     expect run_command("-t A -t B", input: live_log) == CommandResult { stdout }
   })
 }
+
+// Returns the reports that both gave.
+fn compare_on_random_live_log(seed: u64) -> List<Text> {
+  var rng = random.new(seed)
+  expected = Report {
+    model: Model.random(edit rng).without_end(),
+    tick: 250,
+    top: 1 + rng.below(3),
+  }
+
+  var reports: List<(Text, Text)> = [
+    ("", expected.summary(2)),
+    ("--culprits", expected.culprits(2)),
+  ]
+  for name in ["a", "b"] {
+    if expected.trigger(name, 2) is some(report) { reports.push(("-t {name}", report)) }
+  }
+
+  input = expected.model.text(expected.tick)
+  with_tool(() => {
+    for (options, stdout) in reports {
+      expect run_command("{options} --rounds 2 --top {expected.top}", input: input)
+        == CommandResult { stdout }
+    }
+  })
+
+  reports.map(((_, report)) => report)
+}
+
+test "every byte about a log with no end line is as the model has it" (seed: u64) with scenarios {
+  _ = compare_on_random_live_log(seed)
+}
+
+test "the random logs with no end line have loops with a warning, and without" with scenarios {
+  var reports = List<Text>()
+  for seed in 0..60 { reports.append(compare_on_random_live_log(u64(seed))) }
+  warned = reports.filter(report => report.contains("no end line"))
+  unwarned = reports.filter(report => not report.contains("no end line"))
+  for wording in ["The log covers", "Functions were slow", "Cost of", "stopped"] {
+    expect warned.any(report => report.contains(wording))
+  }
+
+  expect unwarned.any(report => report.contains("Loops that settled"))
+  expect unwarned.any(report => report.contains("  settled  "))
+}
+
+fn unsettled_heading(input: Str) -> Text? {
+  copy run_command("--rounds 2", input: input).stdout
+    .lines()
+    .first_where(line => line.starts_with("Loops that never settle"))
+}
+
+test "if a later end line would settle a loop, the reports warn of it" (seed: u64) with scenarios {
+  var rng = random.new(seed)
+  lines = Model.random(edit rng).without_end().text(1).lines().map(line => "{line}\n")
+  input = lines[..rng.below(lines.size + 1)].join("")
+  with_tool(() => {
+    if unsettled_heading(input) == unsettled_heading("{input}1000000 end\n") { return }
+
+    for options in ["", "--culprits"] {
+      expect run_command("{options} --rounds 2", input: input).stdout.contains("no end line")
+    }
+  })
+}

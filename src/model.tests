@@ -242,6 +242,12 @@ pub fn Model.tangled(edit rng: random.Rng) -> Model {
   model
 }
 
+// The same log as a run that's still going would have it, so that it stops at its last event.
+pub fn Model.without_end(self) -> Model {
+  lines = @lines.filter(line => line.event != "end")
+  Model { ..self, lines, now: lines.last_where(line => line.fault is none)?.at else 0 }
+}
+
 // Faulty lines before `faults_from` become comments, so that the others keep their numbers.
 pub fn Model.text(self, tick: Int, faults_from: Int = Int.max_value()) -> Text {
   var text = ""

@@ -126,7 +126,8 @@ pub fn Report.summary(self, min_rounds: Int) -> Text {
   if @model.versions.is_empty() { return "The log has no compilations.\n" }
 
   never_settle = @loops_section(min_rounds, false) else "none\n"
-  var text = "{@overview()}\nLoops that never settle: {never_settle}"
+  var text =
+    "{@overview()}{@warning(@triggers(), min_rounds)}\nLoops that never settle: {never_settle}"
   if @loops_section(min_rounds, true) is some(settled) {
     text.add("\nLoops that settled: {settled}")
   }
@@ -294,6 +295,22 @@ fn Report.loop_outcome(self, own: [Version], min_rounds: Int) -> Str? {
   @model.outcome(own[0].function, rounds, try own.filter_map(each => each.ended).max())
 }
 
+// The line, if any, that ends the opening paragraph of a report on these triggers.
+fn Report.warning(self, triggers: [Trigger], min_rounds: Int) -> Str {
+  if @model.lines.any(line => line.event == "end") { return "" }
+
+  for trigger in triggers {
+    for function in @functions() {
+      own = @model.versions.filter(each => each.function == function and each.trigger == trigger)
+      if @loop_outcome(own, min_rounds) is some(outcome) and outcome != "settled" {
+        return "The log has no end line, so a loop may have settled after its last event.\n"
+      }
+    }
+  }
+
+  ""
+}
+
 pub fn Report.culprits(self, min_rounds: Int) -> Text {
   if @model.versions.is_empty() { return "The log has no compilations.\n" }
 
@@ -303,7 +320,8 @@ pub fn Report.culprits(self, min_rounds: Int) -> Text {
   discarded = @ms(ticks.count(tick => tick is some(version) and version.trigger is not none))
   var text =
     "Functions were slow for {@ms(ticks.size)} ms in all.\nOf that, {warm_up} ms was warm-up, "
-  text.add("{retired} ms followed retirements and {discarded} ms followed discards.\n\n")
+  text.add("{retired} ms followed retirements and {discarded} ms followed discards.\n")
+  text.add("{@warning(@triggers(), min_rounds)}\n")
   if @triggers().is_empty() { return "{text}Culprits: none\n" }
 
   rows = @trigger_rows().map(row => {
@@ -369,7 +387,7 @@ fn Report.cost(self, trigger: Trigger, min_rounds: Int) -> Text {
   """
     Cost of {trigger_text(trigger)}
     It left functions slow for {@ms(ticks.size)} ms, and {wasted}.
-
+    {@warning([trigger], min_rounds)}
     {@top_grid("rrrrr", ["at ms", "line", "discards", "slow ms", "wasted ms"], lines)}
     {@top_grid("rrrll", ["slow ms", "wasted ms", "discards", "loop", "route"], worst_first(functions))}
     """
