@@ -43,6 +43,7 @@
 - A `discard` or `retire` doesn't affect copies of that code, and they still rely on its assumptions.
 - Copying code that relied on an assumption that has since broken is a fault in the log.
 - A copy of a function's source has only the assumptions that are logged for that copy.
+- A loop that "stopped" gets the warning about a missing `end` line, like one that's still going.
 - A function's history starts at its first `compile`. Copies in its callers don't make it fast, and
   a function that's only ever inlined has no history.
 - If a compilation relied on a broken assumption in several ways, the report names the function

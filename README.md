@@ -202,6 +202,12 @@ earlier line is also refused with no warning.
   the longest time between two rounds. Otherwise it's *still going*, or it *stopped* if the log goes
   on for longer than that.
 
+Without an `end` line, the log's clock stops at its last event, however long the run goes on. So
+the summary, `--culprits` and a trigger's own report each end their opening paragraph with this
+line if they cover a loop that never settles, even one that `--top` hides:
+
+    The log has no end line, so a loop may have settled after its last event.
+
 That rule for settling has three limits:
 - *A late recovery.* A function that has recovered, but not yet for that long, is listed under
   "never settle".
@@ -274,7 +280,8 @@ and src/joins.stet.
 - That the command hands each step the last one's result and the right options.
 - That a long name is stored once, however many compilations depend on it.
 - All of the reports' text: the totals and columns that are added up for it, which section a loop is
-  listed in, the order of the rows, what `--top` leaves out and the timeline.
+  listed in, the warning that there's no `end` line, the order of the rows, what `--top` leaves out
+  and the timeline.
 
 For those, the whole command is run on random logs, and every byte of each report or of the
 refusal is compared with a plain model's. There are also fixed examples, generated lines, damaged

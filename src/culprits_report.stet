@@ -7,7 +7,7 @@ import ./loops { RoundCount }
 import ./patterns { Pattern }
 import ./run { Run }
 import ./waste { count_functions, count_lines }
-import ./wording { Top, describe_row, millis, no_compilations, top_table }
+import ./wording { Top, describe_row, end_warning, millis, no_compilations, top_table }
 
 pub fn render(
   run: Run,
@@ -30,7 +30,8 @@ pub fn render(
     if found.outcome != :settled { unsettled.increment(label_of(found.trigger, patterns)) }
   }
 
-  "{overview(charged)}\nCulprits, most slow time first\n" + top_table(
+  warning = end_warning(run, not unsettled.is_empty())
+  "{overview(charged)}{warning}\nCulprits, most slow time first\n" + top_table(
     [
       ("slow ms", :right),
       ("wasted ms", :right),

@@ -118,12 +118,14 @@ pub fn Replay.finish(take self) -> Run {
   claim result.compilations == (old self).compilations
   claim result.inlinings == (old self).inlinings
   claim result.start == ((old self).start else result.end) and result.end == (old self).now
+  claim result.has_end_line == (old self).has_ended
   claim result.invalidations == (old self).invalidations
   claim result.harmless_invalidations == (old self).harmless_invalidations
 
   Run {
     start: @start else @now,
     end: @now,
+    has_end_line: @has_ended,
     compilations: take @compilations,
     inlinings: take @inlinings,
     reached: take @reached,

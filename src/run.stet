@@ -55,6 +55,7 @@ pub data Inlining {
 pub data Run {
   start: Micros,
   end: Micros,
+  has_end_line: Bool,               // without one, `end` is only the time of the last event
   compilations: List<Compilation>,  // in the order that they started
   inlinings: List<Inlining>,
   reached: List<Reliance>,  // for each compilation that a break reached, even after it had ended

@@ -7,7 +7,8 @@ import ./patterns { Pattern }
 import ./run { Run }
 import ./waste { Group, count_functions, count_lines, count_triggers, total_waste }
 import ./wording {
-  Top, count, describe, describe_row, millis, no_compilations, safe, shortened, top_table,
+  Top, count, describe, describe_row, end_warning, millis, no_compilations, safe, shortened,
+  top_table,
 }
 
 const timeline_width = 32
@@ -29,7 +30,7 @@ pub fn render(
   settled = found.filter(each => each.outcome == :settled)
 
   var sections: List<Text> = [
-    overview(run, histories, groups),
+    overview(run, histories, groups) + end_warning(run, not unsettled.is_empty()),
     loops_section("Loops that never settle", unsettled, run, top),
   ]
   if not settled.is_empty() {

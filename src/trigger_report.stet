@@ -6,7 +6,7 @@ import ./loops { Outcome, RoundCount }
 import ./routes { Routes }
 import ./run { Mark, Name, Run, Trigger, name_of }
 import ./waste
-import ./wording { Top, count, describe, millis, top_table }
+import ./wording { Top, count, describe, end_warning, millis, top_table }
 
 pub data NothingDiscarded { names: List<Text> }
 
@@ -29,12 +29,14 @@ pub fn render(
   chosen = positions_of(names, culprits)
   found = loops.find(run, groups, histories, min_rounds)
   outcomes = Map.of(found, each => ((each.trigger, each.function), each.outcome))
+  unsettled = Set.of(found.filter(each => each.outcome != :settled).map(each => each.trigger))
   routes = Routes.of(run)
   chosen
     .map(index => {
       culprit = culprits[index]
       functions = functions_table(culprit, routes, outcomes, top)
-      "{overview(culprit)}\n{lines_table(culprit, top)}\n{functions}"
+      warning = end_warning(run, unsettled.has(culprit.key))
+      "{overview(culprit)}{warning}\n{lines_table(culprit, top)}\n{functions}"
     })
     .join("\n")
 }

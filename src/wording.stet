@@ -2,10 +2,17 @@
 import printf
 import unicode { Align }
 import ./joins { Label }
-import ./run { Trigger, name_of }
+import ./run { Run, Trigger, name_of }
 import ./waste { Discard, count_triggers }
 
 pub const no_compilations = "The log has no compilations.\n"
+
+// The line, if any, that ends a report's opening paragraph.
+pub fn end_warning(run: Run, has_unsettled_loop: Bool) -> Str {
+  if run.has_end_line or not has_unsettled_loop { return "" }
+
+  "The log has no end line, so a loop may have settled after its last event.\n"
+}
 
 // Writes microseconds exactly, as milliseconds. A sum of times may not fit in an Int.
 pub fn millis(micros: i128) -> Text {
