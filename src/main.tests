@@ -1484,3 +1484,10 @@ test "if a later end line would settle a loop, the reports warn of it" (seed: u6
     }
   })
 }
+
+test "--histories says so if the log has no compilations" with scenarios {
+  with_tool(() => {
+    expect run_command("--histories", input: "0 invalidate A\n1000 end\n")
+      == CommandResult { stdout: "The log has no compilations.\n" }
+  })
+}
