@@ -394,6 +394,8 @@ fn Report.cost(self, trigger: Trigger, min_rounds: Int) -> Text {
 }
 
 pub fn Report.histories(self) -> Text {
+  if @model.versions.is_empty() { return "The log has no compilations.\n" }
+
   @functions()
     .map(name => "History of {name}\n{@stretches_table(name)}\n{@compilations_table(name)}")
     .join("\n")
