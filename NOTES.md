@@ -51,6 +51,8 @@
 - A loop's "made in its copy of" lists the copies behind any of its discards. In other rounds the
   function may have made the assumption itself.
 - A control character in a name, even a tab, is printed as U+FFFD, so different names can look alike.
+- For a log with no compilations, the summary, `--culprits` and `--histories` print just "The log has
+  no compilations.", and exit with 0.
 - In a history, a row whose id has more than 200 bytes isn't lined up with the others.
 - Other triggers in between don't split a loop. A function has at most one loop for each trigger.
 - A compilation that's unfinished when the log ends counts as compiling time, and not as waste.

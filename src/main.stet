@@ -13,7 +13,7 @@ import ./replay { Replay }
 import ./run { Run }
 import ./summary_report
 import ./trigger_report { NothingDiscarded }
-import ./wording { Top }
+import ./wording { Top, no_compilations }
 
 // Reads a runtime's compiler log, and finds the assumptions that keep getting fast code thrown
 // away. Reads standard input if LOG is missing or is -.
@@ -133,6 +133,8 @@ fn history_of(function: Str, histories: [History]) -> read History {
 fn report(run: Run, options: Options) -> Text {
   histories = history.histories(run)
   if options.histories {
+    if histories.is_empty() { return no_compilations }
+
     histories.map(each => history_report.render(each, run.end)).join("\n")
   } else if options.culprits {
     culprits_report.render(run, histories, options.rounds, options.top, options.patterns)
