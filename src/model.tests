@@ -8,12 +8,14 @@ import ./log
 import ./loops
 import ./replay { Replay }
 import ./routes { Routes }
-import ./run { Mark, Run, Trigger }
+import ./run { Run }
 import ./waste
 
 const functions: List<Text> = ["f", "g"]
 const inlined_functions: List<Text> = ["f", "g", "h", "i"]
 const plain_reasons: List<Text> = ["a", "b", "c"]
+
+pub type Trigger = broken(Text) | stated(Text)
 
 // One `inline` line, and the function that it copied.
 pub data Step { line: Int, function: Text }
@@ -80,7 +82,7 @@ fn Model.invalidate(edit self, name: Str, line: Int) {
     version.is_broken = true
     if version.ended is not none { continue }
 
-    version.end(@now, line, :broken(Frozen.of(copy name)))
+    version.end(@now, line, :broken(name))
     if nearest.made_in != version.function { version.through = nearest.made_in }
     version.steps = nearest.steps
     discards += 1
@@ -149,7 +151,7 @@ fn Model.step(edit self, edit rng: random.Rng, planned_kind: Int?) -> (Text, Tex
       ("install {version.id}", fault)
     }
     else => {
-      version.end(@now, line, if reason == "c" { none } else { :stated(Frozen.of(reason)) })
+      version.end(@now, line, if reason == "c" { none } else { :stated(reason) })
       (if reason == "c" { "retire {version.id}" } else { "discard {version.id} {reason}" }, none)
     }
   }
@@ -285,10 +287,10 @@ pub fn Model.last_ended(self, function: Str, at: Int) -> Version? {
     .max_by(each => each.end_line)
 }
 
-fn Model.cause(self, function: Str, at: Int) -> charges.Cause {
-  version = @last_ended(function, at) else return :warm_up
-  trigger = version.trigger else return :retirement
-  :discard(trigger, Mark { at: version.ended else panic("it has ended"), line: version.end_line })
+fn Model.cause(self, function: Str, at: Int) -> Text {
+  version = @last_ended(function, at) else return "warm-up"
+  trigger = version.trigger else return "retirement"
+  "{trigger} at {version.ended else panic("it has ended")} on line {version.end_line}"
 }
 
 pub fn waste_of(versions: [Version]) -> Int {
@@ -325,9 +327,7 @@ fn Model.findings(self, min_rounds: Int) -> List<Text> {
     }
   }
 
-  for trigger in @reasons
-      .map(name => Frozen.of(name))
-      .flat_map(name => [Trigger.broken(name), Trigger.stated(name)]) {
+  for trigger in @reasons.flat_map(name => [Trigger.broken(name), Trigger.stated(name)]) {
     group = @versions.filter(each => each.trigger == trigger)
     found.append(group.map(each => "route of {each.start_line} {each.route()}"))
     if not group.is_empty() {
@@ -348,6 +348,14 @@ fn Model.findings(self, min_rounds: Int) -> List<Text> {
   found.sorted()
 }
 
+// One of the program's triggers, as the model has it.
+fn spelled(trigger: run.Trigger) -> Trigger {
+  match trigger {
+    :broken(name) => :broken(name.value)
+    :stated(name) => :stated(name.value)
+  }
+}
+
 fn findings_of(run: Run, min_rounds: loops.RoundCount) -> List<Text> {
   var found = run.compilations.map(each => {
     through = if each.fate is :discarded(_, _, some(function)) { function.value } else { "" }
@@ -364,7 +372,13 @@ fn findings_of(run: Run, min_rounds: loops.RoundCount) -> List<Text> {
   }
 
   for charge in charges.find(histories) {
-    for at in charge.from..charge.to { found.push("{charge.function} at {at} for {charge.cause}") }
+    cause = match charge.cause {
+      :warm_up => "warm-up"
+      :retirement => "retirement"
+      :discard(trigger, mark) => "{spelled(trigger)} at {mark.at} on line {mark.line}"
+    }
+
+    for at in charge.from..charge.to { found.push("{charge.function} at {at} for {cause}") }
   }
 
   groups = waste.groups_by_trigger(run)
@@ -377,13 +391,13 @@ fn findings_of(run: Run, min_rounds: loops.RoundCount) -> List<Text> {
     }
 
     lines = group.discards.map(each => each.started.line)
-    found.push("{group.trigger} {lines} {waste.total_waste(group.discards)}")
+    found.push("{spelled(group.trigger)} {lines} {waste.total_waste(group.discards)}")
   }
 
   for each in loops.find(run, groups, histories, min_rounds) {
     rounds = each.rounds.map(mark => mark.at)
     found.push(
-      "loop {each.function} {each.trigger} {rounds} {waste.total_waste(each.discards)} {each.outcome.name}"
+      "loop {each.function} {spelled(each.trigger)} {rounds} {waste.total_waste(each.discards)} {each.outcome.name}"
     )
   }
 

@@ -1,7 +1,6 @@
 // The text that the program should print for one of the model's logs. It shares no code with the
 // program's reports. The model counts time in ticks, and a tick is `tick` microseconds in the log.
-import ./model { Model, Version, round_times, waste_of }
-import ./run { Trigger }
+import ./model { Model, Trigger, Version, round_times, waste_of }
 
 pub data Report { model: Model, tick: Int, top: Int = Int.max_value(), patterns: List<Text> = [] }
 
@@ -351,7 +350,7 @@ pub fn Report.culprits(self, min_rounds: Int) -> Text {
 
 // Returns none if the name discarded nothing.
 pub fn Report.trigger(self, name: Str, min_rounds: Int) -> Text? {
-  reports = [Trigger.broken(Frozen.of(copy name)), Trigger.stated(Frozen.of(copy name))]
+  reports = [Trigger.broken(name), Trigger.stated(name)]
     .filter(trigger => @triggers().has(trigger))
     .map(trigger => @cost(trigger, min_rounds))
   if reports.is_empty() { none } else { reports.join("\n") }
