@@ -278,7 +278,7 @@ and src/joins.stet.
   changes nothing outside the two tables.
 - That a sound log gets a report wherever it's cut, and that nothing crashes on the way.
 - That the command hands each step the last one's result and the right options.
-- That a long name is stored once, however many compilations depend on it.
+- That a long name takes no more time or memory for each compilation that depends on it.
 - All of the reports' text: the totals and columns that are added up for it, which section a loop is
   listed in, the warning that there's no `end` line, the order of the rows, what `--top` leaves out
   and the timeline.

@@ -4,7 +4,8 @@ part charge_rules
 
 import ./history { History, Stretch, are_in_order }
 import ./log { Micros }
-import ./run { Compilation, Mark, Name, Trigger }
+import ./names { Name }
+import ./run { Compilation, Mark, Trigger }
 
 pub type Cause = warm_up | retirement | discard(Trigger, Mark)
 

@@ -2,15 +2,17 @@ import ./helpers { replayed }
 import ./history { histories }
 
 fn charged(text: Str) -> Text {
-  find(histories(replayed(text)))
+  run = replayed(text)
+  find(histories(run))
     .map(charge => {
       cause = match charge.cause {
         :warm_up => "warm-up"
         :retirement => "retirement"
-        :discard(:broken(name) | :stated(name), mark) => "{name} on line {mark.line}"
+        :discard(:broken(name) | :stated(name), mark) =>
+          "{run.names.text(name)} on line {mark.line}"
       }
 
-      "{charge.function} {charge.from}-{charge.to} {cause}"
+      "{run.names.text(charge.function)} {charge.from}-{charge.to} {cause}"
     })
     .join(", ")
 }

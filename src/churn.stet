@@ -1,10 +1,11 @@
 // Finds the functions that are discarded for many triggers, outside any loop.
 import ./loops { Loop, RoundCount, has_one_cause }
-import ./run { Name, Run }
+import ./names { Name }
+import ./run { Run }
 import ./waste { Discard, all_discards, count_triggers, discards_in }
 
 // All of one function's discards that are in no loop, in the order that they were compiled.
-pub data Churn { function: Name, discards: List<Discard> }
+pub data Churn { function: Name, discards: List<Discard>, trigger_count: Size }
 
 spec fn outside_loops(discards: [Discard], loops: [Loop]) -> [Discard] {
   discards.filter(each => not any found in loops {
@@ -23,8 +24,9 @@ spec fn triggers_among(discards: [Discard]) -> Int {
 // Whether just the functions with enough triggers are listed, once each, with all their discards.
 spec fn is_listing_of(listed: [Churn], discards: [Discard], min_triggers: Int) -> Bool {
   (every churn in listed {
-    churn.discards == of_function(discards, churn.function)
-      and triggers_among(churn.discards) >= min_triggers
+    identical(churn.discards, of_function(discards, churn.function))
+      and churn.trigger_count == triggers_among(churn.discards)
+      and churn.trigger_count >= min_triggers
   })
     and (every i in 0..listed.size {
       every j in 0..i { listed[i].function != listed[j].function }
@@ -61,8 +63,17 @@ fn without_loops(discards: [Discard], loops: [Loop]) -> List<Discard> {
 fn listing_of(discards: [Discard], min_triggers: RoundCount) -> List<Churn> {
   claim is_listing_of(result, discards, min_triggers)
 
-  discards
-    .group_by(discard => discard.function)
-    .map((function, same) => Churn { function, discards: same })
-    .filter(churn => count_triggers(churn.discards) >= min_triggers)
+  all = discards.group_by(discard => discard.function).map((function, same) => {
+    Churn { function, discards: same, trigger_count: count_triggers(same) }
+  })
+
+  prove is_listing_of(all, discards, 0)
+  prove every each in discards {
+    any churn in all {
+      churn.function == each.function
+        and churn.trigger_count == triggers_among(of_function(discards, each.function))
+    }
+  }
+
+  all.filter(churn => churn.trigger_count >= min_triggers)
 }

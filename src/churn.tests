@@ -6,7 +6,9 @@ import ./waste { groups_by_trigger }
 fn churn_in(text: Str, min_rounds: RoundCount = 3) -> Text {
   run = replayed(text)
   find(run, loops.find(run, groups_by_trigger(run), histories(run), min_rounds), min_rounds)
-    .map(churn => "{churn.function} {churn.discards.map(each => each.started.line)}")
+    .map(
+      churn => "{run.names.text(churn.function)} {churn.discards.map(each => each.started.line)}"
+    )
     .join("; ")
 }
 

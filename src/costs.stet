@@ -3,9 +3,9 @@ part proofs/costs
 
 import ./charges { Charge, has_right_cause, is_cause_at, time_of, total_time }
 import ./history { History, are_histories_of }
-import ./joins { Label, Row, label_of }
-import ./patterns { Pattern }
-import ./run { Mark, Name, Run, Trigger }
+import ./joins { Joining, Label, Row }
+import ./names { Name }
+import ./run { Mark, Run, Trigger }
 import ./waste { Discard, Group, all_discards, are_groups_of, total_waste }
 
 // The discards that share a key, and what they cost.
@@ -96,17 +96,17 @@ pub fn by_trigger(groups: [Group], charges: [Charge]) -> List<Cost<Trigger>> {
 }
 
 // Returns the cost of each row that the patterns made, worst first.
-pub fn by_row(rows: [Row], charges: [Charge], patterns: [Pattern]) -> List<Cost<Label>> {
+pub fn by_row(rows: [Row], charges: [Charge], joining: Joining) -> List<Cost<Label>> {
   proved require every i in 0..rows.size {
     every j in 0..i { rows[i].label != rows[j].label }
   }
 
   proved require every charge in charges {
     charge.cause is not :discard(_, _)
-      or any row in rows { label_of_charge(charge, patterns) == some(row.label) }
+      or any row in rows { label_of_charge(charge, joining) == some(row.label) }
   }
 
-  claim has_own_charges(result, charges, charge => label_of_charge(charge, patterns))
+  claim has_own_charges(result, charges, charge => label_of_charge(charge, joining))
   claim result.size == rows.size and every row in rows {
     any cost in result { cost.key == row.label and cost.discards == row.discards }
   }
@@ -117,30 +117,30 @@ pub fn by_row(rows: [Row], charges: [Charge], patterns: [Pattern]) -> List<Cost<
     shares_add_up(
       result,
       charges,
-      charge => label_of_charge(charge, patterns),
+      charge => label_of_charge(charge, joining),
       charge => charge.cause is :discard(_, _),
     )
   }
 
-  charged = charges.group_by(charge => label_of_charge(charge, patterns))
+  charged = charges.group_by(charge => label_of_charge(charge, joining))
   costs = rows.map(row => cost_of(row.label, row.discards, charged.get(some(row.label)) else []))
   prove every cost in costs {
-    cost.charges == charges.filter(charge => label_of_charge(charge, patterns) == some(cost.key))
+    cost.charges == charges.filter(charge => label_of_charge(charge, joining) == some(cost.key))
   } by {
-    lookup_is_filter(charges, charge => label_of_charge(charge, patterns), charged, some(cost.key))
+    lookup_is_filter(charges, charge => label_of_charge(charge, joining), charged, some(cost.key))
   }
 
   ranked(costs)
 }
 
-fn label_of_charge(charge: Charge, patterns: [Pattern]) -> Label? {
+fn label_of_charge(charge: Charge, joining: Joining) -> Label? {
   claim if charge.cause is :discard(trigger, _) {
-    result == label_of(trigger, patterns)
+    result == joining.label_of(trigger)
   } else {
     result is none
   }
 
-  label_of(try charge.trigger(), patterns)
+  joining.label_of(try charge.trigger())
 }
 
 // Returns the cost of each function that the trigger discarded, worst first.

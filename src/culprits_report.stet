@@ -2,8 +2,9 @@
 import ./charges { Charge }
 import ./costs { Cost }
 import ./history { History, are_histories_of }
-import ./joins { Label, label_of }
+import ./joins { Joining, Label }
 import ./loops { RoundCount }
+import ./names { Names }
 import ./patterns { Pattern }
 import ./run { Run }
 import ./waste { count_functions, count_lines }
@@ -25,9 +26,10 @@ pub fn render(
   if groups.is_empty() { return "{overview(charged)}\nCulprits: none\n" }
 
   proof costs.all_have_groups(run, histories, groups, charged)
+  joining = Joining.of(groups, patterns, run.names)
   var unsettled = Map<Label, Int>()
   for found in loops.find(run, groups, histories, min_rounds) {
-    if found.outcome != :settled { unsettled.increment(label_of(found.trigger, patterns)) }
+    if found.outcome != :settled { unsettled.increment(joining.label_of(found.trigger)) }
   }
 
   warning = end_warning(run, not unsettled.is_empty())
@@ -40,9 +42,9 @@ pub fn render(
       ("unsettled", :right),
       ("trigger", :left),
     ],
-    costs.by_row(joins.rows(groups, patterns), charged, patterns),
+    costs.by_row(joins.rows(groups, joining), charged, joining),
     top,
-    culprit => culprit_row(culprit, unsettled.get(culprit.key) else 0),
+    culprit => culprit_row(culprit, unsettled.get(culprit.key) else 0, run.names),
   )
 }
 
@@ -55,13 +57,13 @@ fn overview(charged: [Charge]) -> Text {
     """
 }
 
-fn culprit_row(culprit: Cost<Label>, unsettled: Int) -> List<Text> {
+fn culprit_row(culprit: Cost<Label>, unsettled: Int, names: Names) -> List<Text> {
   [
     millis(culprit.slow_time),
     millis(culprit.waste),
     count_lines(culprit.discards).with_commas(),
     count_functions(culprit.discards).with_commas(),
     unsettled.with_commas(),
-    describe_row(culprit.key, culprit.discards),
+    describe_row(culprit.key, culprit.discards, names),
   ]
 }

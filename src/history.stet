@@ -1,6 +1,7 @@
 // Each function's stretches of slow and fast execution.
 import ./log { Micros }
-import ./run { Compilation, Name, Run }
+import ./names { Name }
+import ./run { Compilation, Run }
 
 pub type Speed = slow | fast
 

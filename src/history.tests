@@ -1,10 +1,11 @@
 import ./helpers { replayed }
 
 fn stretches(text: Str) -> Text {
-  histories(replayed(text))
+  run = replayed(text)
+  histories(run)
     .map(history => {
       parts = history.stretches.map(each => "{each.speed.name} {each.from}-{each.to}")
-      "{history.function}: {parts.join(", ")}"
+      "{run.names.text(history.function)}: {parts.join(", ")}"
     })
     .join("; ")
 }

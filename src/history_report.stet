@@ -1,10 +1,10 @@
 // The full history of one function, as text.
 import ./history { History }
-import ./log { Micros }
-import ./run { Compilation, Fate }
+import ./names { Names }
+import ./run { Compilation, Fate, Run }
 import ./wording { describe, millis, safe, table_of }
 
-pub fn render(history: History, run_end: Micros) -> Text {
+pub fn render(history: History, run: Run) -> Text {
   stretches = table_of(
     [("from ms", :right), ("to ms", :right), ("length ms", :right), ("speed", :left)],
     history.stretches.map(each => [
@@ -24,28 +24,29 @@ pub fn render(history: History, run_end: Micros) -> Text {
       ("ended ms", :right),
       ("fate", :left),
     ],
-    history.compilations.map(compilation => compilation_row(compilation, run_end)),
+    history.compilations.map(compilation => compilation_row(compilation, run)),
   )
 
-  "History of {safe(history.function)}\n{stretches}\n{compilations}"
+  "History of {safe(run.names.text(history.function))}\n{stretches}\n{compilations}"
 }
 
-fn compilation_row(compilation: Compilation, run_end: Micros) -> List<Text> {
+fn compilation_row(compilation: Compilation, run: Run) -> List<Text> {
   [
     compilation.id,
     "{compilation.started.line}",
     millis(compilation.started.at),
-    millis(compilation.compile_time(run_end)),
+    millis(compilation.compile_time(run.end)),
     compilation.ended().map(mark => millis(mark.at)) else "-",
-    describe_fate(compilation),
+    describe_fate(compilation, run.names),
   ]
 }
 
-fn describe_fate(compilation: Compilation) -> Text {
+fn describe_fate(compilation: Compilation, names: Names) -> Text {
   match compilation.fate {
     :live => if compilation.installed is none { "still compiling" } else { "live" }
     :retired(_) => "retired"
-    :discarded(_, trigger, none) => describe(trigger)
-    :discarded(_, trigger, some(function)) => "{describe(trigger)} (in its copy of {function})"
+    :discarded(_, trigger, none) => describe(trigger, names)
+    :discarded(_, trigger, some(function)) =>
+      "{describe(trigger, names)} (in its copy of {names.text(function)})"
   }
 }

@@ -9,7 +9,7 @@ test "a history shows each stretch, and what became of each compilation" {
     5000 compile 4 f; 6000 install 4
     7000 compile 5 f; 9000 end
     """)
-  expect render(histories(run)[0], run.end) == """
+  expect render(histories(run)[0], run) == """
     History of f
       from ms  to ms  length ms  speed
         0.000  1.000      1.000  slow
@@ -30,7 +30,7 @@ test "a history shows each stretch, and what became of each compilation" {
 test "a very long id is shown in full, and doesn't widen the other rows" {
   long_id = "x".repeat(1000)
   run = replayed("0 compile 1 f; 0 compile {long_id} f; 0 compile 333 f")
-  expect render(histories(run)[0], run.end).ends_with("""
+  expect render(histories(run)[0], run).ends_with("""
 
       id   line  started ms  compiling ms  ended ms  fate
       1       1       0.000         0.000         -  still compiling

@@ -1,6 +1,7 @@
 // Gives the triggers that match a pattern one row of a table. Loops are never joined.
+import ./names { Name, Names }
 import ./patterns { Pattern }
-import ./run { Name, Trigger }
+import ./run { Trigger }
 import ./waste { Discard, Group }
 
 // What a row stands for: one trigger, or the triggers of one kind that went with a pattern.
@@ -9,27 +10,49 @@ pub type Label = own(Trigger) | assumptions(Pattern) | reasons(Pattern)
 // The discards of all the triggers that have one label.
 pub data Row { label: Label, discards: List<Discard> }
 
-// Whether the label is for the first pattern that the trigger matches, or else is its own.
-spec fn is_label_of(label: Label, trigger: Trigger, patterns: [Pattern]) -> Bool {
-  :broken(name) | :stated(name) = trigger
+// The pattern that each trigger's name goes with, if any. Each is matched just once.
+pub type Joining { patterns: Map<Name, Pattern> }
+
+// Whether the label is for the first pattern that the trigger's text matches, or else is its own.
+spec fn is_label_of(label: Label, trigger: Trigger, text: Str, patterns: [Pattern]) -> Bool {
   match label {
-    :own(owner) => owner == trigger and every each in patterns { not each.matches(name.value) }
-    :assumptions(pattern) => trigger is :broken(_) and is_first_match(pattern, name, patterns)
-    :reasons(pattern) => trigger is :stated(_) and is_first_match(pattern, name, patterns)
+    :own(owner) => owner == trigger and every each in patterns { not each.matches(text) }
+    :assumptions(pattern) => trigger is :broken(_) and is_first_match(pattern, text, patterns)
+    :reasons(pattern) => trigger is :stated(_) and is_first_match(pattern, text, patterns)
   }
 }
 
-spec fn is_first_match(pattern: Pattern, name: Name, patterns: [Pattern]) -> Bool {
-  pattern.matches(name.value) and any i in 0..patterns.size {
-    patterns[i] == pattern and every j in 0..i { not patterns[j].matches(name.value) }
+spec fn is_first_match(pattern: Pattern, text: Str, patterns: [Pattern]) -> Bool {
+  pattern.matches(text) and any i in 0..patterns.size {
+    patterns[i] == pattern and every j in 0..i { not patterns[j].matches(text) }
   }
 }
 
-pub fn label_of(trigger: Trigger, patterns: [Pattern]) -> Label {
-  claim is_label_of(result, trigger, patterns)
+pub fn Joining.of(groups: [Group], patterns: [Pattern], names: Names) -> Joining {
+  claim every group in groups {
+    :broken(name) | :stated(name) = group.trigger
+    is_label_of(result.label_of(group.trigger), group.trigger, names.text(name), patterns)
+  }
 
+  var matched = Map<Name, Pattern>()
+  for done, group in groups {
+    invariant every name, pattern in matched { is_first_match(pattern, names.text(name), patterns) }
+    invariant every earlier in groups[..done] {
+      :broken(name) | :stated(name) = earlier.trigger
+      matched.has(name) or every each in patterns { not each.matches(names.text(name)) }
+    }
+
+    :broken(name) | :stated(name) = group.trigger
+    text = names.text(name)
+    if patterns.first_where(each => each.matches(text)) is some(pattern) { matched[name] = pattern }
+  }
+
+  Joining { patterns: matched }
+}
+
+pub fn Joining.label_of(self, trigger: Trigger) -> Label {
   :broken(name) | :stated(name) = trigger
-  pattern = patterns.first_where(each => each.matches(name.value)) else return :own(trigger)
+  pattern = @patterns.get(name) else return :own(trigger)
   match trigger {
     :broken(_) => :assumptions(pattern)
     :stated(_) => :reasons(pattern)
@@ -37,34 +60,32 @@ pub fn label_of(trigger: Trigger, patterns: [Pattern]) -> Label {
 }
 
 // The discards of all the groups that have this label.
-spec fn discards_under(label: Label, groups: [Group], patterns: [Pattern]) -> [Discard] {
-  groups
-    .filter(group => label_of(group.trigger, patterns) == label)
-    .flat_map(group => group.discards)
+spec fn discards_under(label: Label, groups: [Group], joining: Joining) -> [Discard] {
+  groups.filter(group => joining.label_of(group.trigger) == label).flat_map(group => group.discards)
 }
 
 // Whether each label has one row, which has all of its groups' discards and no others.
-spec fn are_rows_of(rows: [Row], groups: [Group], patterns: [Pattern]) -> Bool {
+spec fn are_rows_of(rows: [Row], groups: [Group], joining: Joining) -> Bool {
   (every group in groups {
-    any row in rows { row.label == label_of(group.trigger, patterns) }
+    any row in rows { row.label == joining.label_of(group.trigger) }
   })
     and (every i in 0..rows.size {
       every j in 0..i { rows[i].label != rows[j].label }
     })
     and every row in rows {
-      (any group in groups { row.label == label_of(group.trigger, patterns) })
-        and row.discards == discards_under(row.label, groups, patterns)
+      (any group in groups { row.label == joining.label_of(group.trigger) })
+        and row.discards == discards_under(row.label, groups, joining)
     }
 }
 
 // A row takes the place of its first group, so rows too are in the order of their first
 // compilations.
-pub fn rows(take groups: List<Group>, patterns: [Pattern]) -> List<Row> {
+pub fn rows(take groups: List<Group>, joining: Joining) -> List<Row> {
   proved require every i in 0..groups.size {
     every j in 0..i { groups[i].trigger != groups[j].trigger }
   }
 
-  claim are_rows_of(result, old groups, patterns)
+  claim are_rows_of(result, old groups, joining)
 
   // No waste is lost or counted twice.
   claim result.sum(row => row.discards.sum(discard => discard.waste))
@@ -72,7 +93,7 @@ pub fn rows(take groups: List<Group>, patterns: [Pattern]) -> List<Row> {
 
   // A trigger that matches no pattern keeps its row, and nothing is added to it.
   claim every group in old groups {
-    if label_of(group.trigger, patterns) is :own(_) {
+    if joining.label_of(group.trigger) is :own(_) {
       any row in result {
         row.label == :own(group.trigger) and row.discards == group.discards
       }
@@ -82,13 +103,13 @@ pub fn rows(take groups: List<Group>, patterns: [Pattern]) -> List<Row> {
   // There may be millions of triggers, so only the rows that can be shared are looked up.
   var found = List<Row>(), joined = Map<Label, Size>()
   for done, group in take groups {
-    invariant are_rows_of(found, (old groups)[..done], patterns)
+    invariant are_rows_of(found, (old groups)[..done], joining)
     invariant every label, index in joined { index < found.size and found[index].label == label }
     invariant every row in found { row.label is :own(_) or joined.has(row.label) }
     invariant found.sum(row => row.discards.sum(discard => discard.waste))
       == (old groups)[..done].sum(each => each.discards.sum(discard => discard.waste))
 
-    label = label_of(group.trigger, patterns)
+    label = joining.label_of(group.trigger)
     if joined.get(label) is some(index) {
       found[index].discards.append(group.discards)
     } else {

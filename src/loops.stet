@@ -3,7 +3,8 @@ part loop_rules, proofs/loops
 
 import ./history { History, Stretch, are_histories_of, are_in_order }
 import ./log { Micros }
-import ./run { Mark, Name, Run, Trigger }
+import ./names { Name }
+import ./run { Mark, Run, Trigger }
 import ./waste { Discard, Group, all_discards, are_groups_of, charge_for }
 
 // It takes two rounds to have a time between them.

@@ -7,7 +7,8 @@ fn loops_in(text: Str, min_rounds: RoundCount = 3) -> Text {
   find(run, groups_by_trigger(run), histories(run), min_rounds)
     .map(found => {
       (:broken(name) | :stated(name)) = found.trigger
-      "{found.function} {name} {found.rounds.size}x {total_waste(found.discards)} {found.outcome.name}"
+      cause = "{run.names.text(found.function)} {run.names.text(name)}"
+      "{cause} {found.rounds.size}x {total_waste(found.discards)} {found.outcome.name}"
     })
     .join("; ")
 }

@@ -125,17 +125,19 @@ fn read_run(file: cli.FileOrDash?) -> Run {
   state.finish()
 }
 
-fn history_of(function: Str, histories: [History]) -> read History {
-  histories.first_where(each => each.function.value == function)
+fn history_of(function: Str, histories: [History], run: Run) -> read History {
+  histories.first_where(each => run.names.text(each.function) == function)
     else fail Failure.unknown_function(function)
 }
 
 fn report(run: Run, options: Options) -> Text {
+  claim never fails Failure(:bad_line(_, _))
+
   histories = history.histories(run)
   if options.histories {
     if histories.is_empty() { return no_compilations }
 
-    histories.map(each => history_report.render(each, run.end)).join("\n")
+    histories.map(each => history_report.render(each, run)).join("\n")
   } else if options.culprits {
     culprits_report.render(run, histories, options.rounds, options.top, options.patterns)
   } else if not options.triggers.is_empty() {
@@ -144,7 +146,7 @@ fn report(run: Run, options: Options) -> Text {
     summary_report.render(run, histories, options.rounds, options.top, options.patterns)
   } else {
     options.functions
-      .map(name => history_report.render(history_of(name, histories), run.end))
+      .map(name => history_report.render(history_of(name, histories, run), run))
       .join("\n")
   }
 }

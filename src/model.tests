@@ -6,6 +6,7 @@ import ./charges
 import ./history
 import ./log
 import ./loops
+import ./names { Names }
 import ./replay { Replay }
 import ./routes { Routes }
 import ./run { Run }
@@ -349,16 +350,17 @@ fn Model.findings(self, min_rounds: Int) -> List<Text> {
 }
 
 // One of the program's triggers, as the model has it.
-fn spelled(trigger: run.Trigger) -> Trigger {
+fn spelled(trigger: run.Trigger, names: Names) -> Trigger {
   match trigger {
-    :broken(name) => :broken(name.value)
-    :stated(name) => :stated(name.value)
+    :broken(name) => :broken(names.text(name))
+    :stated(name) => :stated(names.text(name))
   }
 }
 
 fn findings_of(run: Run, min_rounds: loops.RoundCount) -> List<Text> {
+  names = run.names
   var found = run.compilations.map(each => {
-    through = if each.fate is :discarded(_, _, some(function)) { function.value } else { "" }
+    through = if each.fate is :discarded(_, _, some(function)) { names.text(function) } else { "" }
     "{each.id} ended {each.ended()?.at else -1} {through}"
   })
 
@@ -366,7 +368,7 @@ fn findings_of(run: Run, min_rounds: loops.RoundCount) -> List<Text> {
   for each in histories {
     for stretch in each.stretches {
       for at in stretch.from..stretch.to {
-        found.push("{each.function} at {at} fast {stretch.speed == :fast}")
+        found.push("{names.text(each.function)} at {at} fast {stretch.speed == :fast}")
       }
     }
   }
@@ -375,10 +377,12 @@ fn findings_of(run: Run, min_rounds: loops.RoundCount) -> List<Text> {
     cause = match charge.cause {
       :warm_up => "warm-up"
       :retirement => "retirement"
-      :discard(trigger, mark) => "{spelled(trigger)} at {mark.at} on line {mark.line}"
+      :discard(trigger, mark) => "{spelled(trigger, names)} at {mark.at} on line {mark.line}"
     }
 
-    for at in charge.from..charge.to { found.push("{charge.function} at {at} for {cause}") }
+    for at in charge.from..charge.to {
+      found.push("{names.text(charge.function)} at {at} for {cause}")
+    }
   }
 
   groups = waste.groups_by_trigger(run)
@@ -386,18 +390,18 @@ fn findings_of(run: Run, min_rounds: loops.RoundCount) -> List<Text> {
   for group in groups {
     for each in group.discards {
       found.push(
-        "route of {each.started.line} {routes.names(each).map(name => name.value).join(" > ")}"
+        "route of {each.started.line} {routes.names(each).map(name => names.text(name)).join(" > ")}"
       )
     }
 
     lines = group.discards.map(each => each.started.line)
-    found.push("{spelled(group.trigger)} {lines} {waste.total_waste(group.discards)}")
+    found.push("{spelled(group.trigger, names)} {lines} {waste.total_waste(group.discards)}")
   }
 
   for each in loops.find(run, groups, histories, min_rounds) {
     rounds = each.rounds.map(mark => mark.at)
     found.push(
-      "loop {each.function} {spelled(each.trigger)} {rounds} {waste.total_waste(each.discards)} {each.outcome.name}"
+      "loop {names.text(each.function)} {spelled(each.trigger, names)} {rounds} {waste.total_waste(each.discards)} {each.outcome.name}"
     )
   }
 

@@ -1,8 +1,7 @@
 // The patterns that `--join` takes.
-import ./run { Name, name_of }
 
 // The text on each side of the `*`. It's shared, since a pattern is copied for each of its matches.
-pub data Pattern { prefix: Name, suffix: Name }
+pub data Pattern { prefix: Frozen<Text>, suffix: Frozen<Text> }
 
 pub Pattern is Shown {
   fn text(self) -> Text { "{@prefix.value}*{@suffix.value}" }
@@ -25,7 +24,7 @@ pub fn parse(text: Str) -> Pattern? {
 
   (prefix, some(suffix)) = text.cut('*') else return none
   if suffix.has('*') { return none }
-  Pattern { prefix: name_of(prefix), suffix: name_of(suffix) }
+  Pattern { prefix: Frozen.of(copy prefix), suffix: Frozen.of(copy suffix) }
 }
 
 pub fn Pattern.matches(self, name: Str) -> Bool {

@@ -2,8 +2,9 @@
 part replay_rules
 
 import ./log { Entry, Event, Micros }
+import ./names { Name, Names }
 import ./reliance { Assumer, Graph, Reliance }
-import ./run { Compilation, Fate, Inlining, Mark, Name, Run, Trigger, name_of }
+import ./run { Compilation, Fate, Inlining, Mark, Run, Trigger }
 
 pub type Contradiction =
   | time_goes_back(previous: Micros)
@@ -32,6 +33,7 @@ pub fn Contradiction.message(self) -> Text {
 data Code { compilation: Size, inlined: Size? }
 
 pub type Replay {
+  names: Names = Names.new(),
   compilations: List<Compilation> = [],
   graph: Graph = Graph.new(),  // numbered like `compilations`
   inlinings: List<Inlining> = [],
@@ -77,11 +79,12 @@ pub fn Replay.apply(edit self, entry: Entry, line: Int) {
   claim succeeds == (old self).allows(entry)
   claim if fails { identical(self, old self) }
   claim if succeeds { has_right_ids(old self, self, entry.event) }
-  claim if succeeds { has_right_inlinings(old self, @inlinings, entry.event) }
+  claim @names.extends(old @names)
+  claim if succeeds { has_right_inlinings(old self, self, entry.event) }
   claim if succeeds { has_right_clock(old self, self, entry) }
   claim if succeeds { has_right_counts(old self, self, entry.event) }
   claim if succeeds {
-    has_right_compilations(old self, @compilations, entry.event, Mark { at: entry.at, line })
+    has_right_compilations(old self, self, entry.event, Mark { at: entry.at, line })
   }
 
   // Taking the events one at a time keeps this proof quick.
@@ -105,8 +108,8 @@ pub fn Replay.apply(edit self, entry: Entry, line: Int) {
     :inline_compiled(host, original) => @inline_compiled(host, original)
     :install(id) => @install(id, mark)
     :invalidate(assumption) => @invalidate(assumption, mark)
-    :discard(id, reason) => @end_compilation(id, :discarded(mark, :stated(name_of(reason)), none))
-    :retire(id) => @end_compilation(id, :retired(mark))
+    :discard(id, reason) => @discard(id, reason, mark)
+    :retire(id) => @retire(id, mark)
     :end => @has_ended = true
   }
 
@@ -115,6 +118,7 @@ pub fn Replay.apply(edit self, entry: Entry, line: Int) {
 }
 
 pub fn Replay.finish(take self) -> Run {
+  claim identical(result.names, (old self).names)
   claim result.compilations == (old self).compilations
   claim result.inlinings == (old self).inlinings
   claim result.start == ((old self).start else result.end) and result.end == (old self).now
@@ -123,6 +127,7 @@ pub fn Replay.finish(take self) -> Run {
   claim result.harmless_invalidations == (old self).harmless_invalidations
 
   Run {
+    names: take @names,
     start: @start else @now,
     end: @now,
     has_end_line: @has_ended,
@@ -136,7 +141,7 @@ pub fn Replay.finish(take self) -> Run {
 
 fn Replay.compile(edit self, id: Str, function: Str, started: Mark) {
   introduce(edit @codes, id, Code { compilation: @compilations.size, inlined: none })
-  @compilations.push(Compilation { id, function: name_of(function), started })
+  @compilations.push(Compilation { id, function: @names.add(function), started })
   @graph.add_compilation()
 }
 
@@ -149,7 +154,7 @@ fn Replay.inline_source(edit self, host: Str, id: Str, function: Str) {
   Code { compilation, inlined } = @unfinished_code(host)
   introduce(edit @codes, id, Code { compilation, inlined: @inlinings.size })
   @inlinings.push(Inlining {
-    function: name_of(function),
+    function: @names.add(function),
     compilation,
     host: inlined,
     original: none,
@@ -178,18 +183,26 @@ fn Replay.install(edit self, id: Str, mark: Mark) {
 }
 
 fn Replay.invalidate(edit self, assumption: Str, mark: Mark) {
-  claim is_exact_break(old self, @compilations, assumption, mark)
+  claim is_exact_break(old self, self, assumption, mark) and @names.extends(old @names)
   claim has_right_counts(old self, self, :invalidate(assumption))
 
   spec before = @compilations
   affected = @graph.invalidate(assumption)
-  trigger = Trigger.broken(name_of(assumption))
+  @invalidations += 1
+
+  // A log may break any number of assumptions that nothing relies on, so those get no name.
+  if affected.is_empty() {
+    @harmless_invalidations += 1
+    return
+  }
+
+  trigger = Trigger.broken(@names.add(assumption))
   var is_harmless = true
   for done, reliance in affected {
     invariant every index in 0..before.size {
       if before[index].fate is :live
           and any each in affected[..done] { each.compilation == index } {
-        is_discarded_by(before[index], @compilations[index], assumption, mark)
+        is_discarded_by(before[index], @compilations[index], trigger, mark)
       } else {
         @compilations[index] == before[index]
       }
@@ -208,14 +221,20 @@ fn Replay.invalidate(edit self, assumption: Str, mark: Mark) {
   }
 
   @reached.append(affected)
-  @invalidations += 1
   if is_harmless { @harmless_invalidations += 1 }
 }
 
 // Runtimes often log a discard again after the break that caused it, so the first fate stands.
-fn Replay.end_compilation(edit self, id: Str, take fate: Fate) {
+fn Replay.discard(edit self, id: Str, reason: Str, mark: Mark) {
   edit compilation = @compilations[@compilation_named(id)]
-  if compilation.fate is :live { compilation.fate = fate }
+  if compilation.fate is :live {
+    compilation.fate = :discarded(mark, :stated(@names.add(reason)), none)
+  }
+}
+
+fn Replay.retire(edit self, id: Str, mark: Mark) {
+  edit compilation = @compilations[@compilation_named(id)]
+  if compilation.fate is :live { compilation.fate = :retired(mark) }
 }
 
 fn introduce(edit codes: Map<Text, Code>, id: Str, take code: Code) {

@@ -1,14 +1,15 @@
 import ./helpers { replayed }
 
 fn fates(text: Str) -> Text {
-  replayed(text).compilations
+  Run { names, compilations, .. } = replayed(text)
+  compilations
     .map(compilation => match compilation.fate {
       :live => "live"
       :retired(mark) => "retired at {mark.at}"
-      :discarded(mark, :stated(reason), _) => "{reason} at {mark.at}"
-      :discarded(mark, :broken(assumption), none) => "{assumption} broke at {mark.at}"
+      :discarded(mark, :stated(reason), _) => "{names.text(reason)} at {mark.at}"
+      :discarded(mark, :broken(assumption), none) => "{names.text(assumption)} broke at {mark.at}"
       :discarded(mark, :broken(assumption), some(function)) =>
-        "{assumption} broke at {mark.at} in {function}"
+        "{names.text(assumption)} broke at {mark.at} in {names.text(function)}"
     })
     .join(", ")
 }
@@ -62,12 +63,14 @@ test "a run spans its events, and counts the breaks that discarded nothing" {
   expect (run.start, run.end, run.invalidations, run.harmless_invalidations) == (4, 9, 3, 2)
 }
 
+fn name_in(run: Run, text: Str) -> Name { run.names.find(text) else panic("the log has that name") }
+
 test "a run keeps each copy, with what it's in" {
   run = replayed("{f_assumes_a}; 2 compile 2 g; 2 inline 2 x h; 2 inline x y i; 2 inline y 1")
   expect run.inlinings == [
-    Inlining { function: name_of("h"), compilation: 1, host: none, original: none },
-    Inlining { function: name_of("i"), compilation: 1, host: 0, original: none },
-    Inlining { function: name_of("f"), compilation: 1, host: 1, original: 0 },
+    Inlining { function: name_in(run, "h"), compilation: 1, host: none, original: none },
+    Inlining { function: name_in(run, "i"), compilation: 1, host: 0, original: none },
+    Inlining { function: name_in(run, "f"), compilation: 1, host: 1, original: 0 },
   ]
 }
 

@@ -41,14 +41,15 @@ spec fn has_right_ids(before: Replay, after: Replay, event: Event) -> Bool {
 }
 
 // Whether an `inline` line added its one copy, and any other line added none.
-spec fn has_right_inlinings(before: Replay, after: [Inlining], event: Event) -> Bool {
+spec fn has_right_inlinings(before: Replay, after: Replay, event: Event) -> Bool {
   match event {
-    :inline_source(host, _, function) => adds_copy(before, after, host, name_of(function), none)
+    :inline_source(host, _, function) => after.names.find(function) is some(name)
+      and adds_copy(before, after.inlinings, host, name, none)
     :inline_compiled(host, id) => before.codes.get(id) is some(code)
       and before.compilations.get(code.compilation) is some(original)
       and original.id == id
-      and adds_copy(before, after, host, original.function, code.compilation)
-    else => after == before.inlinings
+      and adds_copy(before, after.inlinings, host, original.function, code.compilation)
+    else => after.inlinings == before.inlinings
   }
 }
 
@@ -72,44 +73,45 @@ spec fn has_right_clock(before: Replay, after: Replay, entry: Entry) -> Bool {
 }
 
 // Whether the line started, installed or ended the compilations that it should, and no others.
-spec fn has_right_compilations(
-  before: Replay,
-  after: [Compilation],
+spec fn has_right_compilations(before: Replay, after: Replay, event: Event, mark: Mark) -> Bool {
+  match event {
+    :compile(id, function) => after.names.find(function) is some(name)
+      and after.compilations
+        == before.compilations + [Compilation { id, function: name, started: mark }]
+    :invalidate(assumption) => is_exact_break(before, after, assumption, mark)
+    else => after.compilations.size == before.compilations.size
+      and every index, each in before.compilations {
+        is_after_event(each, after.compilations[index], after.names, event, mark)
+      }
+  }
+}
+
+spec fn is_after_event(
+  before: Compilation,
+  after: Compilation,
+  names: Names,
   event: Event,
   mark: Mark,
 ) -> Bool {
   match event {
-    :compile(id, function) => after
-      == before.compilations + [Compilation { id, function: name_of(function), started: mark }]
-    :invalidate(assumption) => is_exact_break(before, after, assumption, mark)
-    else => after.size == before.compilations.size and every index, each in before.compilations {
-      after[index] == after_event(each, event, mark)
-    }
-  }
-}
-
-spec fn after_event(each: Compilation, event: Event, mark: Mark) -> Compilation {
-  match event {
-    :install(id) if id == each.id => Compilation { ..each, installed: mark }
-    :discard(id, reason) if id == each.id and each.fate is :live => Compilation {
-      ..each,
-      fate: :discarded(mark, :stated(name_of(reason)), none),
-    }
-    :retire(id) if id == each.id and each.fate is :live => Compilation {
-      ..each,
-      fate: :retired(mark),
-    }
-    else => each
+    :install(id) if id == before.id => after == Compilation { ..before, installed: mark }
+    :discard(id, reason) if id == before.id and before.fate is :live => names.find(reason)
+        is some(name)
+      and after == Compilation { ..before, fate: :discarded(mark, :stated(name), none) }
+    :retire(id) if id == before.id and before.fate is :live => after
+      == Compilation { ..before, fate: :retired(mark) }
+    else => after == before
   }
 }
 
 // Whether the break discarded the live compilations that relied on it, and left the rest alone.
-spec fn is_exact_break(before: Replay, after: [Compilation], assumption: Str, mark: Mark) -> Bool {
-  after.size == before.compilations.size and every index, each in before.compilations {
+spec fn is_exact_break(before: Replay, after: Replay, assumption: Str, mark: Mark) -> Bool {
+  after.compilations.size == before.compilations.size and every index, each in before.compilations {
     if each.fate is :live and before.graph.relies(index, assumption) {
-      is_discarded_by(each, after[index], assumption, mark)
+      after.names.find(assumption) is some(name)
+        and is_discarded_by(each, after.compilations[index], :broken(name), mark)
     } else {
-      after[index] == each
+      after.compilations[index] == each
     }
   }
 }
@@ -117,12 +119,11 @@ spec fn is_exact_break(before: Replay, after: [Compilation], assumption: Str, ma
 spec fn is_discarded_by(
   before: Compilation,
   after: Compilation,
-  assumption: Str,
+  trigger: Trigger,
   mark: Mark,
 ) -> Bool {
   after.fate is :discarded(_, _, through)
-    and after
-      == Compilation { ..before, fate: :discarded(mark, :broken(name_of(assumption)), through) }
+    and after == Compilation { ..before, fate: :discarded(mark, trigger, through) }
 }
 
 // Whether the line counted a break, and counted it as harmless just if it discarded nothing.

@@ -2,8 +2,9 @@
 //
 // A route can be as long as the log, so only the next step from each piece of code is kept, and
 // routes are put together when they're asked for.
+import ./names { Name }
 import ./reliance { Reliance }
-import ./run { Inlining, Name, Run }
+import ./run { Inlining, Run }
 import ./waste { Discard }
 
 pub type Routes {

@@ -6,9 +6,9 @@ fn top_route(events: Str) -> Text {
   run = replayed("0 {events.replace("; ", "; 0 ")}")
   discard = groups_by_trigger(run)
       .flat_map(group => group.discards)
-      .first_where(each => each.function.value == "top")
+      .first_where(each => run.names.text(each.function) == "top")
     else panic("top was discarded")
-  Routes.of(run).names(discard).map(name => name.value).join(" > ")
+  Routes.of(run).names(discard).map(name => run.names.text(name)).join(" > ")
 }
 
 // Two compilations that make the assumption, and two that copy the first of those.

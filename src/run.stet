@@ -1,17 +1,7 @@
 // What happened in one run of the runtime, once its log has been replayed.
 import ./log { Micros }
+import ./names { Name, Names }
 import ./reliance { Reliance }
-
-// The name of a function or a trigger. It's shared, since one line's name can reach any number of
-// compilations.
-pub type Name = Frozen<Text>
-
-pub fn name_of(text: Str) -> Name {
-  // The claims in replay_rules.stet call this too, so they rest on it.
-  claim result.value == text
-
-  Frozen.of(copy text)
-}
 
 // Why code was thrown away. A stated reason is never the same trigger as an assumption, even if
 // they're spelled alike.
@@ -53,6 +43,7 @@ pub data Inlining {
 }
 
 pub data Run {
+  names: Names,
   start: Micros,
   end: Micros,
   has_end_line: Bool,               // without one, `end` is only the time of the last event

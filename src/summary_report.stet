@@ -1,11 +1,12 @@
 // The report on a whole run, as text.
 import ./churn { Churn }
 import ./history { History, Speed, are_histories_of }
-import ./joins { Row }
+import ./joins { Joining, Row }
 import ./loops { Loop, RoundCount }
+import ./names { Names }
 import ./patterns { Pattern }
 import ./run { Run }
-import ./waste { Group, count_functions, count_lines, count_triggers, total_waste }
+import ./waste { Group, count_functions, count_lines, total_waste }
 import ./wording {
   Top, count, describe, describe_row, end_warning, millis, no_compilations, safe, shortened,
   top_table,
@@ -38,10 +39,11 @@ pub fn render(
   }
 
   churning = churn.find(run, found, min_rounds)
-  if not churning.is_empty() { sections.push(churn_section(churning, top)) }
+  if not churning.is_empty() { sections.push(churn_section(churning, run.names, top)) }
 
   if not groups.is_empty() {
-    sections.push(triggers_section(joins.rows(groups, patterns), top))
+    joining = Joining.of(groups, patterns, run.names)
+    sections.push(triggers_section(joins.rows(groups, joining), run.names, top))
   }
 
   sections.push(functions_section(run, histories, top))
@@ -72,8 +74,9 @@ fn loops_section(title: Str, found: [Loop], run: Run, top: Top?) -> Text {
 }
 
 fn loop_entry(found: Loop, run: Run) -> Text {
-  var lines: List<Text> = [describe(found.trigger)]
-  copies = Set.of(found.discards.filter_map(discard => discard.through)).map(name => name.value)
+  var lines: List<Text> = [describe(found.trigger, run.names)]
+  copies =
+    Set.of(found.discards.filter_map(discard => discard.through)).map(name => run.names.text(name))
   if not copies.is_empty() { lines.push("made in its copy of {safe(copies.join(", "))}") }
 
   wasted = millis(total_waste(found.discards))
@@ -91,28 +94,28 @@ fn loop_entry(found: Loop, run: Run) -> Text {
     :settled => {}
   }
 
-  "  {safe(found.function)}\n{lines.map(line => "    {line}\n").join("")}"
+  "  {safe(run.names.text(found.function))}\n{lines.map(line => "    {line}\n").join("")}"
 }
 
-fn churn_section(churning: [Churn], top: Top?) -> Text {
+fn churn_section(churning: [Churn], names: Names, top: Top?) -> Text {
   "Discarded for many triggers, outside any loop\n" + top_table(
     [("wasted ms", :right), ("discards", :right), ("triggers", :right), ("function", :left)],
     churning.sorted_by(each => -total_waste(each.discards)),
     top,
-    churn_row,
+    row => churn_row(row, names),
   )
 }
 
-fn churn_row(row: Churn) -> List<Text> {
+fn churn_row(row: Churn, names: Names) -> List<Text> {
   [
     millis(total_waste(row.discards)),
     row.discards.size.with_commas(),
-    count_triggers(row.discards).with_commas(),
-    row.function,
+    row.trigger_count.with_commas(),
+    names.text(row.function),
   ]
 }
 
-fn triggers_section(rows: [Row], top: Top?) -> Text {
+fn triggers_section(rows: [Row], names: Names, top: Top?) -> Text {
   "Discards by trigger, most waste first\n" + top_table(
     [
       ("wasted ms", :right),
@@ -123,17 +126,17 @@ fn triggers_section(rows: [Row], top: Top?) -> Text {
     ],
     rows.sorted_by(row => -total_waste(row.discards)),
     top,
-    trigger_row,
+    row => trigger_row(row, names),
   )
 }
 
-fn trigger_row(row: Row) -> List<Text> {
+fn trigger_row(row: Row, names: Names) -> List<Text> {
   [
     millis(total_waste(row.discards)),
     count_lines(row.discards).with_commas(),
     row.discards.size.with_commas(),
     count_functions(row.discards).with_commas(),
-    describe_row(row.label, row.discards),
+    describe_row(row.label, row.discards, names),
   ]
 }
 
@@ -159,7 +162,7 @@ fn function_row(run: Run, history: History) -> List<Text> {
     millis(history.time_spent(:fast)),
     history.compilations.size.with_commas(),
     timeline(run, history),
-    history.function,
+    run.names.text(history.function),
   ]
 }
 

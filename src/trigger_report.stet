@@ -3,8 +3,9 @@ import ./charges
 import ./costs { Cost, is_whole }
 import ./history { History, are_histories_of }
 import ./loops { Outcome, RoundCount }
+import ./names { Name, Names }
 import ./routes { Routes }
-import ./run { Mark, Name, Run, Trigger, name_of }
+import ./run { Mark, Run, Trigger }
 import ./waste
 import ./wording { Top, count, describe, end_warning, millis, top_table }
 
@@ -16,7 +17,7 @@ type Outcomes = Map<(Trigger, Name), Outcome>
 pub fn render(
   run: Run,
   histories: [History],
-  names: [Text],
+  asked: [Text],
   min_rounds: RoundCount,
   top: Top?,
 ) -> Text {
@@ -26,7 +27,7 @@ pub fn render(
   charged = charges.find(histories)
   proof costs.all_have_groups(run, histories, groups, charged)
   culprits = costs.by_trigger(groups, charged)
-  chosen = positions_of(names, culprits)
+  chosen = positions_of(asked, culprits, run.names)
   found = loops.find(run, groups, histories, min_rounds)
   outcomes = Map.of(found, each => ((each.trigger, each.function), each.outcome))
   unsettled = Set.of(found.filter(each => each.outcome != :settled).map(each => each.trigger))
@@ -34,21 +35,25 @@ pub fn render(
   chosen
     .map(index => {
       culprit = culprits[index]
-      functions = functions_table(culprit, routes, outcomes, top)
+      functions = functions_table(culprit, routes, outcomes, run.names, top)
       warning = end_warning(run, unsettled.has(culprit.key))
-      "{overview(culprit)}{warning}\n{lines_table(culprit, top)}\n{functions}"
+      "{overview(culprit, run.names)}{warning}\n{lines_table(culprit, top)}\n{functions}"
     })
     .join("\n")
 }
 
 // A name may be both an assumption and a stated reason.
-fn positions_of(names: [Text], culprits: [Cost<Trigger>]) -> List<Size> {
+fn positions_of(asked: [Text], culprits: [Cost<Trigger>], names: Names) -> List<Size> {
   var positions = Map<Trigger, Size>(), chosen = List<Size>(), unknown = Set<Text>()
   for index, culprit in culprits { positions[culprit.key] = index }
-  for name in names {
-    triggers: List<Trigger> = [:broken(name_of(name)), :stated(name_of(name))]
+  for text in asked {
+    triggers: List<Trigger> = match names.find(text) {
+      some(name) => [:broken(name), :stated(name)]
+      none => []
+    }
+
     named = triggers.filter_map(trigger => positions.get(trigger))
-    if named.is_empty() { unknown.add(name) }
+    if named.is_empty() { unknown.add(text) }
     chosen.append(named)
   }
 
@@ -56,10 +61,10 @@ fn positions_of(names: [Text], culprits: [Cost<Trigger>]) -> List<Size> {
   chosen
 }
 
-fn overview(culprit: Cost<Trigger>) -> Text {
+fn overview(culprit: Cost<Trigger>, names: Names) -> Text {
   discards = count(culprit.discards.size, "discard")
   """
-    Cost of {describe(culprit.key)}
+    Cost of {describe(culprit.key, names)}
     It left functions slow for {millis(culprit.slow_time)} ms, and wasted {millis(culprit.waste)} ms in {discards}.
 
     """
@@ -92,7 +97,13 @@ fn line_row(cost: Cost<Mark>) -> List<Text> {
   ]
 }
 
-fn functions_table(culprit: Cost<Trigger>, routes: Routes, outcomes: Outcomes, top: Top?) -> Text {
+fn functions_table(
+  culprit: Cost<Trigger>,
+  routes: Routes,
+  outcomes: Outcomes,
+  names: Names,
+  top: Top?,
+) -> Text {
   proved require is_whole(culprit)
 
   top_table(
@@ -105,11 +116,11 @@ fn functions_table(culprit: Cost<Trigger>, routes: Routes, outcomes: Outcomes, t
     ],
     costs.by_function(culprit),
     top,
-    cost => function_row(cost, routes, outcomes.get((culprit.key, cost.key))),
+    cost => function_row(cost, routes, outcomes.get((culprit.key, cost.key)), names),
   )
 }
 
-fn function_row(cost: Cost<Name>, routes: Routes, outcome: Outcome?) -> List<Text> {
+fn function_row(cost: Cost<Name>, routes: Routes, outcome: Outcome?, names: Names) -> List<Text> {
   last = cost.discards.max_by(each => (each.discarded.line, each.started.line))
     else panic("a cost has a discard")
   [
@@ -117,7 +128,7 @@ fn function_row(cost: Cost<Name>, routes: Routes, outcome: Outcome?) -> List<Tex
     millis(cost.waste),
     cost.discards.size.with_commas(),
     describe_outcome(outcome),
-    routes.names(last).map(name => name.value).join(" > "),
+    routes.names(last).map(name => names.text(name)).join(" > "),
   ]
 }
 

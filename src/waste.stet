@@ -1,6 +1,7 @@
 // Charges each discarded compilation's time to the one trigger that threw it away.
 import ./log { Micros }
-import ./run { Compilation, Mark, Name, Run, Trigger }
+import ./names { Name }
+import ./run { Compilation, Mark, Run, Trigger }
 
 pub data Discard {
   function: Name,

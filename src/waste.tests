@@ -2,8 +2,11 @@ import ./helpers { replayed }
 import ./wording { describe }
 
 fn charges(text: Str) -> Text {
-  groups_by_trigger(replayed(text))
-    .map(group => "{describe(group.trigger)} {group.discards.size}x {total_waste(group.discards)}")
+  run = replayed(text)
+  groups_by_trigger(run)
+    .map(
+      group => "{describe(group.trigger, run.names)} {group.discards.size}x {total_waste(group.discards)}"
+    )
     .join("; ")
 }
 

@@ -2,7 +2,8 @@
 import printf
 import unicode { Align }
 import ./joins { Label }
-import ./run { Run, Trigger, name_of }
+import ./names { Names }
+import ./run { Run, Trigger }
 import ./waste { Discard, count_triggers }
 
 pub const no_compilations = "The log has no compilations.\n"
@@ -26,22 +27,26 @@ pub fn count(number: Int, noun: Str) -> Text {
 // Names come from the log, so they mustn't be able to control the terminal.
 pub fn safe(name: Str) -> Text { printf.replace_control_chars(name) }
 
-pub fn describe(trigger: Trigger) -> Text {
+pub fn describe(trigger: Trigger, names: Names) -> Text {
   match trigger {
-    :broken(assumption) => "broken assumption: {safe(assumption)}"
-    :stated(reason) => "stated reason: {safe(reason)}"
+    :broken(assumption) => describe_assumption(names.text(assumption))
+    :stated(reason) => describe_reason(names.text(reason))
   }
 }
 
+fn describe_assumption(text: Str) -> Text { "broken assumption: {safe(text)}" }
+
+fn describe_reason(text: Str) -> Text { "stated reason: {safe(text)}" }
+
 // A joined row reads like a trigger whose name is the pattern, and says how many names it has.
-pub fn describe_row(label: Label, discards: [Discard]) -> Text {
-  family: Trigger = match label {
-    :own(trigger) => return describe(trigger)
-    :assumptions(pattern) => :broken(name_of(pattern.text()))
-    :reasons(pattern) => :stated(name_of(pattern.text()))
+pub fn describe_row(label: Label, discards: [Discard], names: Names) -> Text {
+  family = match label {
+    :own(trigger) => return describe(trigger, names)
+    :assumptions(pattern) => describe_assumption(pattern.text())
+    :reasons(pattern) => describe_reason(pattern.text())
   }
 
-  "{describe(family)} ({count(count_triggers(discards), "name")})"
+  "{family} ({count(count_triggers(discards), "name")})"
 }
 
 // A cell that's wider than a terminal can't be lined up, and would only fill other rows with
