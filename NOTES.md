@@ -1,9 +1,7 @@
 # Notes
 
 ## Open questions
-- A joined row counts "each function once". Does that cover *unsettled* too? For now it doesn't: that
-  column counts loops, as in every other row, so a function that has an unsettled loop for each of
-  two joined names adds 2 to it, and 1 to *functions*.
+None.
 
 ## Rules that must always hold
 1. Breaking an assumption discards every live compilation that relied on it, even through copies of

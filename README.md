@@ -174,6 +174,14 @@ middle of one is a fault.
 | `retire ID` | The code is dropped through no fault, as when a better version replaces it. |
 | `end` | The run ends. Without this line, it ends at the last event. |
 
+A converter has three more rules to keep:
+- **Functions that share a name are one function,** so it must make names unique, even for overloads
+  and `<anonymous>`.
+- **An `invalidate` must come before any `discard` or `retire` that it causes,** since code's first
+  ending stands. It must come after any copying of code that relied on it, or the log is refused.
+- **It must not add a line ending to a cut-off line,** as grep and awk do. That line would be
+  believed, with no warning.
+
 ### A log that's cut off
 The log of a run that crashed, or is still going, may stop in the middle of a line. So a last line
 that doesn't end in LF is left out, with its time, whether or not it looks whole. That includes one
@@ -208,12 +216,13 @@ line if they cover a loop that never settles, even one that `--top` hides:
 
     The log has no end line, so a loop may have settled after its last event.
 
-That rule for settling has three limits:
+That rule for settling has four limits:
 - *A late recovery.* A function that has recovered, but not yet for that long, is listed under
   "never settle".
 - *One long early gap* sets the pace. With discards at 0 s, 600 s and 600.001 s, the loop is "still
   going" after 1,100 s of fast code.
 - *A coarse clock.* If all the rounds have the same time, one fast microsecond settles the loop.
+- *Later trouble.* A settled loop's function may later be slow for good, for another reason.
 
 ## What's proved, and what's tested
 The proofs cover the analysis. Reading an event from a line's text, and writing the results out as a
