@@ -97,7 +97,7 @@ expect_text "and $((size - 1)) more" "still going  f"
 # One function is discarded for a new reason every time.
 check '
   for (i = 1; i <= n; i++) { print i, "compile", i, "f"; print i, "discard", i, "guard at", i }
-' "never settle: none" "$size   $size  f"
+' "never settle: none" "outside any loop" "$size  f"
 
 # A great many functions are each discarded for three reasons.
 check '
@@ -139,18 +139,3 @@ timeout 20 "$PROGRAM" --join 'x*x' log > report
 expect_text "broken assumption: x*x (1 name)"
 timeout 20 "$PROGRAM" --culprits --join 'x*x' log > report
 expect_text "broken assumption: x*x (1 name)"
-
-# The same assumption is made, copied and broken three times over.
-awk -v n="$size" 'BEGIN {
-  for (name = "x"; length(name) < 4000000; ) name = name name
-  for (r = 0; r < 3; r++) {
-    print r, "compile", "root" r, "f"; print r, "assume", "root" r, name; print r, "install", "root" r
-    for (i = r + 1; i <= n; i += 3) { print r, "compile", i, "g" i; print r, "inline", i, "root" r }
-    print r, "invalidate", name
-  }
-  print 9, "end"
-}' > log
-timeout 5 "$PROGRAM" --culprits log > report
-expect_text "Culprits most slow time first"
-timeout 5 "$PROGRAM" log > report
-expect_text "wasted in $((size + 3)) discards"

@@ -44,6 +44,25 @@ check() {
   grep -qF -- "$text" report || { echo "$likeness $word, $*: expected '$text'"; exit 1; }
 }
 
+# The plainest case: one assumption breaks three times, and the log has no other trigger.
+word=ASSUMPTION likeness=lone
+awk 'BEGIN {
+  for (x = "x"; length(x) < 4000000; ) x = x x
+  for (round = 1; round <= 3; round++) {
+    root = "root" round
+    print round, "compile", root, "f"; print round, "assume", root, x; print round, "install", root
+    for (i = 0; i < 40000; i++) {
+      id = round "-" i; print round, "compile", id, "g" id; print round, "inline", id, root
+    }
+
+    print round, "invalidate", x
+  }
+
+  print 9, "end"
+}' > log
+check "in 120,003 discards"
+check "Culprits, most slow time first" --culprits
+
 for word in FUNCTION INLINED ASSUMPTION REASON; do
   for likeness in same alike; do
     write_log "$word" "$likeness"
