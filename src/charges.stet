@@ -41,6 +41,8 @@ pub fn find(histories: [History]) -> List<Charge> {
   var charges = List<Charge>()
   for done, history in histories {
     invariant every i in 0..done { charges_once(charges, histories[i]) }
+
+    // So far, the charges add up to the slow time of the histories that are done.
     invariant time_of(charges) == histories[..done].sum(each => slow_time(each.stretches))
     invariant every charge in charges {
       any i in 0..done { has_right_cause(charge, histories[i]) }
