@@ -1,14 +1,18 @@
-// These tests run the real main on a simulated machine.
+// These tests run the real main on a simulated machine. Those here are about its input and its
+// options, and command/ has a file for each report, and for each rule that spans the reports.
 import random
 import tasks
 import server/scenarios { CommandResult, run_command }
 import ./helpers { replayed }
-import ./model { Model, left_out_line }
+import ./model { Model }
 import ./model_report { Report }
+import ./command/common {
+  alike_reasons, cut_warning, discards_of_f, reason_rows, retired_log, shop_log, unaligned_lines,
+}
 
 const small_log = "# A comment\r\n0 compile 1 f\r\n\r\n1500 install 1\r\n3200 end"
 
-fn with_tool(scene: fn()) {
+pub fn with_tool(scene: fn()) {
   scenarios.run(main, autostart: false, files: [("small", small_log)], scene)
 }
 
@@ -29,24 +33,6 @@ test "a byte-order mark is dropped at the start of the log, and nowhere else" wi
     expect run_command("", input: "\u{feff}{small_log}") == run_command("small")
     expect run_command("", input: "\n\u{feff}0 end\n").stderr
       .starts_with("deopts: line 2: expected a time")
-  })
-}
-
-test "a bad line is refused by its number" with scenarios {
-  with_tool(() => {
-    expect run_command("", input: "# A comment\n\n0 compile 1\n") == CommandResult {
-      exit_code: 1,
-      stderr: "deopts: line 3: expected TIME compile ID FUNCTION\n",
-    }
-  })
-}
-
-test "a contradiction is refused by its line, with no report" with scenarios {
-  with_tool(() => {
-    expect run_command("", input: "0 compile 1 f\n1 install 2\n") == CommandResult {
-      exit_code: 1,
-      stderr: "deopts: line 2: no earlier line has introduced the id 2\n",
-    }
   })
 }
 
@@ -77,7 +63,6 @@ test "histories are printed by name, or all together" with scenarios {
   })
 }
 
-const shop_log: [u8] = embed "../examples/shop.txt"
 const shop_report: [u8] = embed "../examples/shop.report.txt"
 
 test "the example's report" with scenarios {
@@ -154,25 +139,6 @@ test "names in the log can't control the terminal" with scenarios {
   })
 }
 
-// Changes one byte of the example, or cuts it off there.
-test "a damaged log gives a report or a line number, and never a panic" (
-  position: u16,
-  new_byte: u8?,
-) with scenarios {
-  var input = copy shop_log
-  index = Int(position) % input.size
-  if new_byte is some(byte) { input[index] = byte } else { input.truncate(index) }
-  with_tool(() => {
-    outcome = run_command(each("", "--histories"), input: input)
-    if outcome.exit_code == 0 {
-      expect outcome.stderr == (left_out_line(input).map(line => cut_warning(line)) else "")
-    } else {
-      expect outcome.exit_code == 1 and outcome.stdout == ""
-      expect outcome.stderr.starts_with("deopts: line ")
-    }
-  })
-}
-
 // Returns the two reports that both gave.
 fn compare_reports_on_random_log(seed: u64) -> Text {
   var rng = random.new(seed)
@@ -214,23 +180,6 @@ test "the random logs reach every part of the reports" with scenarios {
   ] {
     expect reports.any(report => report.contains(wording))
   }
-}
-
-test "a log with faults is refused at the first, whichever report was asked for" (seed: u64)
-    with scenarios {
-  var rng = random.new(seed)
-  model = Model.random(edit rng)
-  from = rng.below(model.lines.size)
-  index = from
-    + (model.lines[from..].find_where(line => line.fault is not none)
-      else panic("the last line is faulty"))
-  stderr = "deopts: line {index + 1}: {model.lines[index].fault else ""}\n"
-  with_tool(() => {
-    for options in ["", "--histories", "-f f", "-f unknown", "--culprits", "-t a", "-t unknown"] {
-      expect run_command(options, input: model.text(1, from))
-        == CommandResult { exit_code: 1, stderr }
-    }
-  })
 }
 
 // Fails if the summary takes more than 20 MB to make.
@@ -287,217 +236,6 @@ test "a long word of the log lengthens only the lines that show it" (seed: u64) 
   })
 }
 
-test "a log whose lines end in a bare CR is refused" with scenarios {
-  with_tool(() => {
-    input = each(copy shop_log, copy "0 compile 1 f\n5 install 1\n".bytes).replace("\n", "\r")
-    expect run_command("", input: input) == CommandResult {
-      exit_code: 1,
-      stderr: "deopts: line 1: the line has a carriage return in it, but must end in LF or CR LF\n",
-    }
-  })
-}
-
-test "no line ending hides an event: the report is the same, or the line is refused" (seed: u64)
-    with scenarios {
-  var rng = random.new(seed)
-  model = Model.random(edit rng)
-  text = model.text(1)
-  lines = text.lines()
-  bare = rng.below(lines.size * 2)  // Half the logs have no bare CR.
-  var input = ""
-  for index, line in lines {
-    input.add(line + if index == bare { "\r" } else { ["\n", "\r\n", "\r\r\n"][rng.below(3)] })
-  }
-
-  with_tool(() => {
-    outcome = run_command("", input: input)
-    if bare < lines.size - 1 {
-      expect outcome.exit_code == 1 and outcome.stdout == ""
-      expect outcome.stderr.starts_with("deopts: line {bare + 1}: ")
-    } else {
-      expect outcome == CommandResult { stdout: Report { model, tick: 1 }.summary(3) }
-    }
-  })
-}
-
-const six_lines = "0 compile 1 f\n0 assume 1 shape 1\n5000 install 1\n"
-  + "6000 compile 2 g\n6000 assume 2 shape 12\n9000 install 2\n"
-
-fn cut_warning(line: Int) -> Text {
-  "deopts: line {line} has no line ending and may be cut off, so it was left out\n"
-}
-
-test "a last line that's cut off is neither believed nor refused" with scenarios {
-  stdout = """
-    The log covers 9.000 ms, with 2 compilations of 2 functions.
-    It has 0 invalidations, of which 0 discarded nothing.
-    Compiling took 8.000 ms, of which 0.000 ms was wasted in 0 discards.
-
-    Loops that never settle: none
-
-    Functions, longest slow first (# fast, . slow, + both)
-      slow ms  fast ms  compiled  timeline                            function
-        5.000    4.000         1  |.................+##############|  f
-        3.000    0.000         1  |                     ...........|  g
-
-    """
-  input = six_lines + each("20000 invalidate shape 1", "20000 inval")
-  with_tool(() => {
-    scenarios.write_file("run.log", input)
-    expect run_command("", input: input) == CommandResult { stdout, stderr: cut_warning(7) }
-    expect run_command("run.log") == CommandResult { stdout, stderr: cut_warning(7) }
-  })
-}
-
-test "the same last line counts once it has its ending" with scenarios {
-  stdout = """
-    The log covers 20.000 ms, with 2 compilations of 2 functions.
-    It has 1 invalidation, of which 0 discarded nothing.
-    Compiling took 8.000 ms, of which 5.000 ms was wasted in 1 discard.
-
-    Loops that never settle: none
-
-    Discards by trigger, most waste first
-      wasted ms  times  discards  functions  trigger
-          5.000      1         1          1  broken assumption: shape 1
-
-    Functions, longest slow first (# fast, . slow, + both)
-      slow ms  fast ms  compiled  timeline                            function
-        5.000   15.000         1  |........########################|  f
-        3.000   11.000         1  |         .....+#################|  g
-
-    """
-  with_tool(() => {
-    expect run_command("", input: "{six_lines}20000 invalidate shape 1\n")
-      == CommandResult { stdout }
-  })
-}
-
-test "a function whose first line is cut off has no history" with scenarios {
-  stdout = """
-    History of f
-      from ms   to ms  length ms  speed
-        0.000   5.000      5.000  slow
-        5.000  12.000      7.000  fast
-
-      id  line  started ms  compiling ms  ended ms  fate
-      1      1       0.000         5.000         -  live
-
-    History of g
-      from ms   to ms  length ms  speed
-        6.000   9.000      3.000  slow
-        9.000  12.000      3.000  fast
-
-      id  line  started ms  compiling ms  ended ms  fate
-      2      4       6.000         3.000    12.000  stated reason: guard failed
-
-    """
-  input = "{six_lines}12000 discard 2 guard failed\n15000 compile 3 Cart.to"
-  with_tool(() => {
-    expect run_command("--histories", input: input)
-      == CommandResult { stdout, stderr: cut_warning(8) }
-    expect run_command("-f Cart.to", input: input) == CommandResult {
-      exit_code: 2,
-      stderr: "{cut_warning(8)}deopts: the log has no compilation of Cart.to\n",
-    }
-  })
-}
-
-test "a line that's cut between its CR and its LF is left out" with scenarios {
-  stdout = """
-    History of g
-      from ms  to ms  length ms  speed
-        6.000  9.000      3.000  slow
-
-      id  line  started ms  compiling ms  ended ms  fate
-      2      4       6.000         3.000         -  live
-
-    """
-  input = six_lines.replace("\n", "\r\n") + "20000 invalidate shape 12\r"
-  with_tool(() => {
-    expect run_command("-f g", input: input) == CommandResult { stdout, stderr: cut_warning(7) }
-  })
-}
-
-test "a whole end line needs no line ending" with scenarios {
-  stdout = """
-    History of g
-      from ms   to ms  length ms  speed
-        6.000   9.000      3.000  slow
-        9.000  20.000     11.000  fast
-       20.000  30.000     10.000  slow
-
-      id  line  started ms  compiling ms  ended ms  fate
-      2      4       6.000         3.000    20.000  broken assumption: shape 12
-
-    """
-  input = "{six_lines}20000 invalidate shape 12\n30000 end{each("", " ", "\r")}"
-  with_tool(() => {
-    expect run_command("-f g", input: input) == CommandResult { stdout }
-  })
-}
-
-test "a fault is still refused, with no warning, in a log that has no last ending" with scenarios {
-  with_tool(() => {
-    expect run_command("", input: "0 compile 1 f\n5000 install 9\n6000 comp") == CommandResult {
-      exit_code: 1,
-      stderr: "deopts: line 2: no earlier line has introduced the id 9\n",
-    }
-
-    expect run_command("", input: "{six_lines}8000 end") == CommandResult {
-      exit_code: 1,
-      stderr: "deopts: line 7: the time is before the previous event's, 9000\n",
-    }
-
-    expect run_command("", input: six_lines.replace("\n", "\r")) == CommandResult {
-      exit_code: 1,
-      stderr: "deopts: line 1: the line has a carriage return in it, but must end in LF or CR LF\n",
-    }
-  })
-}
-
-// What a log has to give, going by what the command gives for logs that end in LF.
-fn outcome_by_whole_lines(options: Str, input: [u8]) -> CommandResult {
-  line = left_out_line(input) else return run_command(options, input: concat([input, "\n"]))
-  without = run_command(options, input: input[..(input.find_last('\n') else -1) + 1])
-  if without.exit_code == 1 { return without }
-  CommandResult { ..without, stderr: cut_warning(line) + without.stderr }
-}
-
-// Each line has its ending. There are blank lines, indents and characters of several bytes.
-fn untidy_lines(text: Str, edit rng: random.Rng) -> List<Text> {
-  var lines = text.replace(" a\n", " é 型\n").replace(" g\n", " g🔥\n").lines().map(line => {
-    ["", "", " \t", "\r"][rng.below(4)] + line + ["\n", "\r\n", " \r\r\n", "\n \n"][rng.below(4)]
-  })
-
-  if rng.below(2) == 0 { lines[0].insert(0, "\u{feff}") }
-  lines
-}
-
-test "wherever a log is cut, only its whole lines count, and what's left out is told" (seed: u64)
-    with scenarios {
-  var rng = random.new(seed)
-  model = Model.random(edit rng)
-  is_sound = rng.below(3) > 0
-  faults_from = if is_sound { model.lines.size } else { rng.below(model.lines.size) }
-  lines = untidy_lines(model.text(250, faults_from), edit rng)
-
-  // The first line, the `end` and what follows it are each too rare to leave to chance.
-  places = [0, lines.size - 2, lines.size - 1, rng.below(lines.size), rng.below(lines.size)]
-  index = places[rng.below(places.size)]
-  options =
-    ["", "--rounds 2", "--histories", "-f f", "-f unknown", "--culprits", "-t a"][rng.below(7)]
-  with_tool(() => {
-    for size in 0..=lines[index].size {
-      input = concat([lines[..index].join("").bytes, lines[index].bytes[..size]])
-      scenarios.write_file("cut", input)
-      outcome = run_command(options + ["", " cut"][rng.below(2)], input: input)
-      expect outcome == outcome_by_whole_lines(options, input)
-      if is_sound { expect outcome.exit_code != 1 }
-    }
-  })
-}
-
 test "--culprits ranks the example's triggers by their slow time" with scenarios {
   stdout = """
     Functions were slow for 1,339.000 ms in all.
@@ -550,9 +288,6 @@ test "a culprit is charged only until the function's next ending" with scenarios
     expect run_command("--culprits", input: input) == CommandResult { stdout }
   })
 }
-
-const retired_log =
-  "0 compile 1 f\n0 assume 1 shape 1\n5000 install 1\n" + "8000 retire 1\n9000 invalidate shape 1\n"
 
 test "a log with no discards has no culprits" with scenarios {
   stdout = """
@@ -1010,16 +745,6 @@ test "only whole names are joined, with case" with scenarios {
   })
 }
 
-// Each reason in turn discards a new compilation of f, which is never installed.
-fn discards_of_f(reasons: Str) -> Text {
-  var input = ""
-  for id, reason in reasons.words().list() {
-    input.add("{id * 1000} compile {id} f\n{(id + 1) * 1000} discard {id} {reason}\n")
-  }
-
-  input
-}
-
 test "joining neither makes a loop nor merges two" with scenarios {
   with_tool(() => {
     apart = discards_of_f("x1 x2 x3")
@@ -1032,13 +757,6 @@ test "joining neither makes a loop nor merges two" with scenarios {
     expect run_command("--join 'x*' --culprits", input: two_loops).stdout
       .ends_with("  5.000      6.000      6          1          2  stated reason: x* (2 names)\n")
   })
-}
-
-// The last column of the table of triggers, where all are stated reasons.
-fn reason_rows(options: Str, input: Str) -> List<Text> {
-  run_command(options, input: input).stdout
-    .lines()
-    .filter_map(line => line.cut_text("stated reason: ").1.map(name => copy name))
 }
 
 test "a joined row that ties goes by the earliest compilation of any of its names" with scenarios {
@@ -1065,7 +783,6 @@ test "a pattern can't control the terminal" with scenarios {
   })
 }
 
-const alike_reasons: List<Text> = ["abba", "aba", "c", "ab and ba", "abbas", "Abba", "ab*ba", "b"]
 const some_patterns: List<Text> = ["*", "ab*ba", "ab*", "*ba", "a*a", "abba*", "*b", "ab *", "x*"]
 
 // Returns the two reports that both gave.
@@ -1104,11 +821,6 @@ test "the random logs reach every kind of joined row" with scenarios {
   ] {
     expect reports.any(report => report.contains(wording))
   }
-}
-
-// The lines of a report, without the blanks that line up its columns.
-fn unaligned_lines(report: Str) -> List<Text> {
-  report.lines().map(line => line.words().list().join(" "))
 }
 
 test "joining takes away only the rows that match, and changes no other line" (seed: u64)
