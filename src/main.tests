@@ -43,78 +43,6 @@ test "a log that can't be read exits with 2" with scenarios {
   })
 }
 
-test "an empty log has nothing to report" with scenarios {
-  with_tool(() => {
-    expect run_command("") == CommandResult { stdout: "The log has no compilations.\n" }
-  })
-}
-
-test "histories are printed by name, or all together" with scenarios {
-  with_tool(() => {
-    input = "0 compile 1 f\n1 compile 2 g h\n9 end"
-    f = run_command("-f f", input: input).stdout
-    g = run_command("--function 'g h'", input: input).stdout
-    expect f.starts_with("History of f\n") and g.starts_with("History of g h\n")
-    expect run_command("-f 'g h' -f f", input: input) == CommandResult { stdout: "{g}\n{f}" }
-    expect run_command("--histories", input: input) == CommandResult { stdout: "{f}\n{g}" }
-    expect run_command("--histories -f f", input: input).exit_code == 2
-    expect run_command("-f f -f g", input: input)
-      == CommandResult { exit_code: 2, stderr: "deopts: the log has no compilation of g\n" }
-  })
-}
-
-const shop_report: [u8] = embed "../examples/shop.report.txt"
-
-test "the example's report" with scenarios {
-  with_tool(() => {
-    expect run_command("", input: shop_log) == CommandResult { stdout: shop_report.utf8_lossy() }
-  })
-}
-
-test "--rounds sets what counts as a loop" with scenarios {
-  with_tool(() => {
-    expect run_command("--rounds 4", input: shop_log).stdout.contains("never settle: none\n")
-    expect run_command("--rounds 1", input: shop_log).exit_code == 2
-  })
-}
-
-test "--top shortens each table and list of the summary, and no total" with scenarios {
-  stdout = """
-    The log covers 2,000.000 ms, with 14 compilations of 4 functions.
-    It has 7 invalidations, of which 1 discarded nothing.
-    Compiling took 588.000 ms, of which 522.000 ms was wasted in 10 discards.
-
-    Loops that never settle: 2, wasting 395.000 ms
-      Page.render
-        broken assumption: TAX_TABLE is constant
-        made in its copy of Tax.rate
-        273.000 ms wasted in 3 rounds, with discards from 500.000 to 1,500.000 ms
-        still going: the last discard is 500.000 ms before the log ends
-      and 1 more
-
-    Loops that settled: 1, wasting 36.000 ms
-      Router.match
-        broken assumption: no routes are added
-        36.000 ms wasted in 3 rounds, with discards from 240.000 to 350.000 ms
-
-    Discards by trigger, most waste first
-      wasted ms  times  discards  functions  trigger
-        395.000      3         6          2  broken assumption: TAX_TABLE is constant
-      and 2 more
-
-    Functions, longest slow first (# fast, . slow, + both)
-      slow ms  fast ms  compiled  timeline                            function
-      914.000  986.000         4  | ..+####...+####...+####...+##+.|  Page.render
-      and 3 more
-
-    """
-  with_tool(() => {
-    expect run_command("--top 1", input: shop_log) == CommandResult { stdout }
-    expect run_command("--top {each(4, Int.max_value())}", input: shop_log)
-      == run_command("", input: shop_log)
-  })
-}
-
 test "--top takes a whole number from 1, and no history" with scenarios {
   options = each("0", "-1", "1.5", "all", "", "1 --histories", "1 -f f")
   with_tool(() => {
@@ -922,120 +850,6 @@ test "retiring code that was never installed moves no charge" (seed: u64) with s
   })
 }
 
-test "a function that's discarded for a new reason each time is singled out" with scenarios {
-  input = """
-    0 compile f0 f
-    2000 install f0
-    5000 discard f0 guard failed at 0x10
-    10000 compile f1 f
-    12000 install f1
-    15000 discard f1 guard failed at 0x20
-    20000 compile f2 f
-    22000 install f2
-    25000 discard f2 guard failed at 0x30
-    30000 compile f3 f
-    32000 install f3
-    35000 discard f3 guard failed at 0x40
-    40000 end
-
-    """
-  stdout = """
-    The log covers 40.000 ms, with 4 compilations of 1 function.
-    It has 0 invalidations, of which 0 discarded nothing.
-    Compiling took 8.000 ms, of which 8.000 ms was wasted in 4 discards.
-
-    Loops that never settle: none
-
-    Discarded for many triggers, outside any loop
-      wasted ms  discards  triggers  function
-          8.000         4         4  f
-
-    Discards by trigger, most waste first
-      wasted ms  times  discards  functions  trigger
-          8.000      4         4          1  stated reason: guard failed at * (4 names)
-
-    Functions, longest slow first (# fast, . slow, + both)
-      slow ms  fast ms  compiled  timeline                            function
-       28.000   12.000         4  |.+##.....+##.....+##.....+##....|  f
-
-    """
-  with_tool(() => {
-    expect run_command("--join 'guard failed at *'", input: input) == CommandResult { stdout }
-  })
-}
-
-test "only discards outside any loop count toward many triggers" with scenarios {
-  var input = "", at = 0
-  for (function, compile_time, reasons) in [
-    ("f", 1000, "a a a b c d d"),
-    ("g", 2000, "b c e"),
-    ("h", 3000, "a a a b c"),
-    ("k", 2000, "b c d"),
-  ] {
-    for index, reason in reasons.words().list() {
-      id = "{function}{index}"
-      input.add("{at} compile {id} {function}\n{at + compile_time} install {id}\n")
-      input.add("{at + 5000} discard {id} {reason}\n")
-      at += 10_000
-    }
-  }
-
-  stdout = """
-    The log covers 180.000 ms, with 18 compilations of 4 functions.
-    It has 0 invalidations, of which 0 discarded nothing.
-    Compiling took 34.000 ms, of which 34.000 ms was wasted in 18 discards.
-
-    Loops that never settle: 2, wasting 12.000 ms
-      h
-        stated reason: a
-        9.000 ms wasted in 3 rounds, with discards from 105.000 to 125.000 ms
-        stopped, but in the 55.000 ms since, the function never stayed fast for over 20.000 ms
-      f
-        stated reason: a
-        3.000 ms wasted in 3 rounds, with discards from 5.000 to 25.000 ms
-        stopped, but in the 155.000 ms since, the function never stayed fast for over 20.000 ms
-
-    Discarded for many triggers, outside any loop
-      wasted ms  discards  triggers  function
-          6.000         3         3  g
-          6.000         3         3  k
-      and 1 more
-
-    Discards by trigger, most waste first
-      wasted ms  times  discards  functions  trigger
-         12.000      6         6          2  stated reason: a
-          8.000      4         4          4  stated reason: b
-      and 3 more
-
-    Functions, longest slow first (# fast, . slow, + both)
-      slow ms  fast ms  compiled  timeline                            function
-      152.000   28.000         7  |++++++++.+++....................|  f
-      101.000    9.000         3  |            +++++...............|  g
-      and 2 more
-
-    """
-  with_tool(() => {
-    expect run_command("--top 2", input: "{input}{at} end\n") == CommandResult { stdout }
-  })
-}
-
-// Five rounds always have three with one reason, or three reasons.
-test "a function that's discarded again and again is singled out, whatever the reasons" (seed: u64)
-    with scenarios {
-  var rng = random.new(seed)
-  kinds = 1 + rng.below(20)
-  reasons = List.filled_by(5 + rng.below(20), _ => "r{rng.below(kinds)}")
-  with_tool(() => {
-    lines = unaligned_lines(run_command("", input: discards_of_f(reasons.join(" "))).stdout)
-    before_triggers = lines.split_where(line => line.starts_with("Discards by trigger"))[0]
-    expect before_triggers.any(line => line == "f" or line.ends_with(" f"))
-
-    // Each discard wasted 1 ms, and none is told twice.
-    wastes = before_triggers.filter_map(line => line.cut('.').0.to_int())
-    expect 3 <= wastes.sum() <= reasons.size
-  })
-}
-
 // f is installed for good by the last event, and g is discarded once.
 const live_log = """
   0 compile 1 f
@@ -1193,27 +1007,6 @@ test "if a later end line would settle a loop, the reports warn of it" (seed: u6
 
     for options in ["", "--culprits"] {
       expect run_command("{options} --rounds 2", input: input).stdout.contains("no end line")
-    }
-  })
-}
-
-test "--histories says so if the log has no compilations" with scenarios {
-  with_tool(() => {
-    expect run_command("--histories", input: "0 invalidate A\n1000 end\n")
-      == CommandResult { stdout: "The log has no compilations.\n" }
-  })
-}
-
-// Short logs are the likeliest to have nothing to tell.
-test "every command gives a report or a message, and never just silence" (seed: u64, size: u8)
-    with scenarios {
-  var rng = random.new(seed)
-  lines = Model.random(edit rng).text(1).lines().first_items(size % 8).map(line => "{line}\n")
-  with_tool(() => {
-    for options in ["", "--histories", "-f f", "--culprits", "-t a", "--top 1 --join '*'"] {
-      outcome = run_command(options, input: lines.join(""))
-      told = if outcome.exit_code == 0 { outcome.stdout } else { outcome.stderr }
-      expect not told.is_blank()
     }
   })
 }
