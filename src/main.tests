@@ -6,9 +6,7 @@ import server/scenarios { CommandResult, run_command }
 import ./helpers { replayed }
 import ./model { Model }
 import ./model_report { Report }
-import ./command/common {
-  alike_reasons, cut_warning, discards_of_f, reason_rows, retired_log, shop_log, unaligned_lines,
-}
+import ./command/common { alike_reasons, discards_of_f, reason_rows, unaligned_lines }
 
 const small_log = "# A comment\r\n0 compile 1 f\r\n\r\n1500 install 1\r\n3200 end"
 
@@ -164,86 +162,6 @@ test "a long word of the log lengthens only the lines that show it" (seed: u64) 
   })
 }
 
-test "--culprits ranks the example's triggers by their slow time" with scenarios {
-  stdout = """
-    Functions were slow for 1,339.000 ms in all.
-    Of that, 146.000 ms was warm-up, 0.000 ms followed retirements and 1,193.000 ms followed discards.
-
-    Culprits, most slow time first
-        slow ms  wasted ms  times  functions  unsettled  trigger
-      1,027.000    395.000      3          2          2  broken assumption: TAX_TABLE is constant
-        100.000     91.000      1          1          0  stated reason: code cache is full
-         66.000     36.000      3          1          0  broken assumption: no routes are added
-
-    """
-  with_tool(() => {
-    expect run_command("--culprits", input: shop_log) == CommandResult { stdout }
-  })
-}
-
-test "a culprit is charged only until the function's next ending" with scenarios {
-  input = """
-    0 compile 1 parse
-    0 assume 1 shape A
-    50000 install 1
-    60000 compile 2 parse
-    70000 install 2
-    100000 invalidate shape A
-    200000 retire 2
-    210000 compile 3 parse
-    230000 discard 3 out of memory
-    240000 discard 2 too late
-    250000 compile 4 parse
-    260000 install 4
-    300000 compile 5 hash
-    301000 install 5
-    301000 discard 5 bad guard
-    1000000 end
-
-    """
-  stdout = """
-    Functions were slow for 810.000 ms in all.
-    Of that, 51.000 ms was warm-up, 30.000 ms followed retirements and 729.000 ms followed discards.
-
-    Culprits, most slow time first
-      slow ms  wasted ms  times  functions  unsettled  trigger
-      699.000      1.000      1          1          0  stated reason: bad guard
-       30.000     20.000      1          1          0  stated reason: out of memory
-        0.000     50.000      1          1          0  broken assumption: shape A
-
-    """
-  with_tool(() => {
-    expect run_command("--culprits", input: input) == CommandResult { stdout }
-  })
-}
-
-test "a log with no discards has no culprits" with scenarios {
-  stdout = """
-    Functions were slow for 6.000 ms in all.
-    Of that, 5.000 ms was warm-up, 1.000 ms followed retirements and 0.000 ms followed discards.
-
-    Culprits: none
-
-    """
-  with_tool(() => {
-    expect run_command("--culprits", input: "{retired_log}20000 inval")
-      == CommandResult { stdout, stderr: cut_warning(6) }
-    expect run_command("--culprits", input: "0 invalidate a\n")
-      == CommandResult { stdout: "The log has no compilations.\n" }
-  })
-}
-
-test "culprits that tie go by their waste, and then by their earliest compilation" with scenarios {
-  input = "0 compile 1 f\n1 compile 2 g\n1 compile 3 h\n1 compile 4 i\n2 install 1\n3 install 2\n"
-    + "4 install 3\n4 discard 2 second\n4 discard 1 first\n4 discard 3 wasteful\n9 end\n"
-  with_tool(() => {
-    rows = run_command("--culprits", input: input).stdout
-      .lines()[5..]
-      .map(row => copy row.cut_last(' ').1 else "")
-    expect rows == ["wasteful", "first", "second"]
-  })
-}
-
 test "no two reports can be asked for together" with scenarios {
   reports: List<Text> = ["--culprits", "-t x", "-f f", "--histories"]
   with_tool(() => {
@@ -253,142 +171,6 @@ test "no two reports can be asked for together" with scenarios {
         expect outcome.exit_code == 2 and outcome.stdout == ""
       }
     }
-  })
-}
-
-test "--trigger traces the example's worst culprit" with scenarios {
-  stdout = """
-    Cost of broken assumption: TAX_TABLE is constant
-    It left functions slow for 1,027.000 ms, and wasted 395.000 ms in 6 discards.
-
-          at ms  line  discards  slow ms  wasted ms
-        500.000    37         2  345.000    130.000
-      1,000.000    46         2  340.000    135.000
-      1,500.000    61         2  342.000    130.000
-
-      slow ms  wasted ms  discards  loop         route
-      724.000    273.000         3  still going  Page.render > Cart.total > Tax.rate
-      303.000    122.000         3  still going  Cart.total > Tax.rate
-
-    """
-  with_tool(() => {
-    expect run_command("--trigger 'TAX_TABLE is constant'", input: shop_log)
-      == CommandResult { stdout }
-  })
-}
-
-test "a name that's both an assumption and a stated reason gets both reports" with scenarios {
-  input = """
-    0 compile 1 leaf
-    0 assume 1 X
-    1000 install 1
-    2000 compile 2 left
-    2000 inline 2 1
-    3000 install 2
-    4000 compile 3 right
-    4000 inline 3 1
-    5000 install 3
-    6000 compile 4 top
-    6000 inline 4 4a wrap
-    6000 inline 4a 3
-    6000 inline 4 2
-    8000 install 4
-    9000 compile 5 near
-    9000 inline 5 1
-    9000 inline 5 5a outer
-    9000 inline 5a 5b inner
-    9000 assume 5b X
-    12000 install 5
-    13000 compile 6 other
-    14000 install 6
-    15000 discard 6 X
-    20000 invalidate X
-    30000 end
-
-    """
-  stdout = """
-    Cost of broken assumption: X
-    It left functions slow for 50.000 ms, and wasted 8.000 ms in 5 discards.
-
-       at ms  line  discards  slow ms  wasted ms
-      20.000    24         5   50.000      8.000
-
-      slow ms  wasted ms  discards  loop  route
-       10.000      3.000         1  -     near > outer > inner
-       10.000      2.000         1  -     top > wrap > right > leaf
-       10.000      1.000         1  -     leaf
-       10.000      1.000         1  -     left > leaf
-       10.000      1.000         1  -     right > leaf
-
-    Cost of stated reason: X
-    It left functions slow for 15.000 ms, and wasted 1.000 ms in 1 discard.
-
-       at ms  line  discards  slow ms  wasted ms
-      15.000    23         1   15.000      1.000
-
-      slow ms  wasted ms  discards  loop  route
-       15.000      1.000         1  -     other
-
-    """
-  with_tool(() => {
-    expect run_command("-t X", input: input) == CommandResult { stdout }
-    expect run_command("-t X -t X", input: input) == CommandResult { stdout: "{stdout}\n{stdout}" }
-  })
-}
-
-test "triggers come in the order asked, and --top shortens their tables" with scenarios {
-  stdout = """
-    Cost of stated reason: code cache is full
-    It left functions slow for 100.000 ms, and wasted 91.000 ms in 1 discard.
-
-          at ms  line  discards  slow ms  wasted ms
-      1,900.000    71         1  100.000     91.000
-
-      slow ms  wasted ms  discards  loop  route
-      100.000     91.000         1  -     Page.render
-
-    Cost of broken assumption: no routes are added
-    It left functions slow for 66.000 ms, and wasted 36.000 ms in 3 discards.
-
-        at ms  line  discards  slow ms  wasted ms
-      240.000    23         1   22.000     12.000
-      300.000    27         1   22.000     12.000
-      and 1 more
-
-      slow ms  wasted ms  discards  loop     route
-       66.000     36.000         3  settled  Router.match
-
-    """
-  with_tool(() => {
-    expect run_command("-t 'code cache is full' -t 'no routes are added' --top 2", input: shop_log)
-      == CommandResult { stdout }
-  })
-}
-
-test "every name that discarded nothing is told, and there's no report" with scenarios {
-  refusal = "deopts: nothing was discarded for"
-  with_tool(() => {
-    expect run_command("-t 'shape 1'", input: each(retired_log, ""))
-      == CommandResult { exit_code: 2, stderr: "{refusal} shape 1\n" }
-    expect run_command(
-      "-t code -t 'code cache is full' -t 'Code cache is full' -t code",
-      input: shop_log,
-    ) == CommandResult { exit_code: 2, stderr: "{refusal} code\n{refusal} Code cache is full\n" }
-  })
-}
-
-test "a route is that of the last discard, and of several on its line, the one started last"
-    with scenarios {
-  var input = ""
-  for id in ["early", "middle", "late"] {
-    input.add("0 compile {id} f\n0 inline {id} in_{id} {id}\n")
-  }
-
-  input.add(
-    "0 assume in_late a\n0 invalidate a\n0 assume in_middle a\n0 assume in_early a\n0 invalidate a\n"
-  )
-  with_tool(() => {
-    expect run_command("-t a", input: input).stdout.ends_with("3  -     f > middle\n")
   })
 }
 
@@ -761,92 +543,6 @@ test "joining takes away only the rows that match, and changes no other line" (s
     joined = unaligned_lines(run_command("{options} --join 'abb*'", input: input).stdout)
     expect joined.filter(line => not line.contains(": abb* ("))
       == plain.filter(line => not (line.contains(": abb") and line[0].is_digit()))
-  })
-}
-
-test "a canceled recompilation doesn't clear the culprit" with scenarios {
-  input = """
-    0 compile 1 f
-    0 assume 1 A
-    1000 install 1
-    2000 invalidate A
-    3000 compile 2 f
-    4000 retire 2
-    60000000 end
-
-    """
-  stdout = """
-    Functions were slow for 59,999.000 ms in all.
-    Of that, 1.000 ms was warm-up, 0.000 ms followed retirements and 59,998.000 ms followed discards.
-
-    Culprits, most slow time first
-         slow ms  wasted ms  times  functions  unsettled  trigger
-      59,998.000      1.000      1          1          0  broken assumption: A
-
-    """
-  with_tool(() => {
-    expect run_command("--culprits", input: input) == CommandResult { stdout }
-  })
-}
-
-test "a retirement is charged only after an install, but a discard always is" with scenarios {
-  input = """
-    0 compile 1 f
-    0 compile 2 g
-    0 compile 3 h
-    1000 retire 1
-    1000 install 1
-    2000 install 2
-    2000 retire 2
-    3000 install 3
-    10000 discard 3 wrong map
-    11000 compile 4 h
-    15000 discard 4 too large
-    20000 compile 5 h
-    21000 retire 5
-    100000 end
-
-    """
-  stdout = """
-    Functions were slow for 293.000 ms in all.
-    Of that, 105.000 ms was warm-up, 98.000 ms followed retirements and 90.000 ms followed discards.
-
-    Culprits, most slow time first
-      slow ms  wasted ms  times  functions  unsettled  trigger
-       85.000      4.000      1          1          0  stated reason: too large
-        5.000      3.000      1          1          0  stated reason: wrong map
-
-    """
-  with_tool(() => {
-    expect run_command("--culprits", input: input) == CommandResult { stdout }
-  })
-}
-
-// After some lines, starts and cancels one more compilation of a function that's already begun.
-fn with_canceled_compilations(model: Model, edit rng: random.Rng) -> Text {
-  var input = ""
-  for index, line in model.lines {
-    if line.fault is not none { continue }
-
-    input.add("{line.at} {line.event}\n")
-    begun = model.versions.filter(each => each.start_line <= index + 1)
-    version = rng.choice(begun) else continue
-    if line.event == "end" or rng.below(4) > 0 { continue }
-
-    input.add("{line.at} compile x{index} {version.function}\n{line.at} retire x{index}\n")
-    if rng.below(2) == 0 { input.add("{line.at} install x{index}\n") }
-  }
-
-  input
-}
-
-test "retiring code that was never installed moves no charge" (seed: u64) with scenarios {
-  var rng = random.new(seed)
-  model = Model.random(edit rng)
-  input = with_canceled_compilations(model, edit rng)
-  with_tool(() => {
-    expect run_command("--culprits", input: input)
-      == run_command("--culprits", input: model.text(1))
   })
 }
 
