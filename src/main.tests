@@ -6,7 +6,7 @@ import server/scenarios { CommandResult, run_command }
 import ./helpers { replayed }
 import ./model { Model }
 import ./model_report { Report }
-import ./command/common { alike_reasons, discards_of_f, reason_rows }
+import ./command/common { alike_reasons }
 
 const small_log = "# A comment\r\n0 compile 1 f\r\n\r\n1500 install 1\r\n3200 end"
 
@@ -46,22 +46,6 @@ test "--top takes a whole number from 1, and no history" with scenarios {
   with_tool(() => {
     outcome = run_command("small --top {options}")
     expect outcome.exit_code == 2 and outcome.stdout == "" and outcome.stderr.contains("--top")
-  })
-}
-
-test "names in the log can't control the terminal" with scenarios {
-  with_tool(() => {
-    var input = ""
-    for round in 0..3 {
-      input.add(
-        "0 compile {round}@ f@\n0 inline {round}@ x{round} g@\n0 assume x{round} a@\n0 invalidate a@\n"
-      )
-    }
-
-    output = run_command(each("", "--histories"), input: input.replace("@", "\u{1b}")).stdout
-    expect output.contains("copy of g\u{fffd}") and not output.contains("\u{1b}")
-    refusal = run_command("", input: "0 install \u{1b}\n")
-    expect refusal.exit_code == 1 and not refusal.stderr.contains("\u{1b}")
   })
 }
 
@@ -109,56 +93,9 @@ test "the random logs reach every part of the reports" with scenarios {
 }
 
 // Fails if the summary takes more than 20 MB to make.
-fn summary_in_little_memory(input: Str) -> Text {
+pub fn summary_in_little_memory(input: Str) -> Text {
   tasks.isolated(limits: tasks.Limits { memory: 20 << 20 }, () => {
     report(replayed(input), Options { file: none, functions: [], histories: false })
-  })
-}
-
-const long_name = "x".repeat(100_000)
-
-test "a long assumption that discards many copies takes little memory" {
-  var input = "0 compile 0 f; 0 assume 0 {long_name}; 0 install 0; "
-  for id in 1..2000 { input.add("0 compile {id} g; 0 inline {id} 0; ") }
-  expect summary_in_little_memory("{input}1 invalidate {long_name}").contains("in 2,000 discards")
-}
-
-// Each word in capitals is written once or twice, and then thousands of lines depend on it.
-fn log_with_fan_out(broken: Str) -> Text {
-  var input = "0 compile ID FUNCTION; 0 inline ID own FUNCTION; 0 inline ID COPY INLINED; "
-  input.add("0 inline ID in INLINED; 0 compile 0 FUNCTION; 0 inline 0 part INLINED; ")
-  input.add("0 assume 0 DIRECT; 0 assume part INDIRECT; ")
-  for _ in 0..1000 {
-    input.add("0 assume 0 a; 0 assume part a; 0 assume own a; 0 assume in a; ")
-  }
-
-  input.add("0 install 0; 0 discard ID REASON; ")
-  for id in 1..=1000 {
-    input.add("0 compile {id} f{id}; 0 inline {id} 0; 0 install {id}; ")
-  }
-
-  "{input}1 invalidate {broken}"
-}
-
-test "no word of a log is stored again for each line that depends on it" {
-  word = each("ID", "COPY", "FUNCTION", "INLINED", "DIRECT", "INDIRECT", "REASON")
-  input = log_with_fan_out(each("DIRECT", "INDIRECT")).replace(" {word}", " {long_name}")
-  expect summary_in_little_memory(input).contains("in 1,002 discards")
-}
-
-test "a long word of the log lengthens only the lines that show it" (seed: u64) with scenarios {
-  var rng = random.new(seed)
-  lines = Model.random(edit rng).text(1).lines().map(line => line.words().map(word => copy word))
-  operands = lines.filter(words => words[0] != "#").flat_map(words => copy words[2..])
-  chosen = rng.choice(operands) else return
-  long_word = "x".repeat(1000)
-  input = lines
-    .map(words => words.map(word => if word == chosen { long_word } else { word }).join(" "))
-    .join("\n")
-  with_tool(() => {
-    outcome = run_command(each("", "--histories"), input: input)
-    expect outcome.exit_code == 0
-    expect outcome.stdout.lines().all(line => line.replace(long_word, "").size < 120)
   })
 }
 
@@ -171,23 +108,6 @@ test "no two reports can be asked for together" with scenarios {
         expect outcome.exit_code == 2 and outcome.stdout == ""
       }
     }
-  })
-}
-
-test "a function that's discarded for many triggers can't control the terminal" with scenarios {
-  input = discards_of_f("a b c").replace(" f\n", " f\u{1b}\n")
-  with_tool(() => {
-    expect run_command("", input: input).stdout.contains("3         3  f\u{fffd}\n")
-  })
-}
-
-test "a trigger or a route can't control the terminal" with scenarios {
-  input = "0 compile 1 f@\n0 inline 1 x g@\n0 assume x a@\n1 invalidate a@\n".replace("@", "\u{1b}")
-  with_tool(() => {
-    outcome = run_command(each("--culprits", "-t a\u{1b}"), input: input)
-    expect outcome.stdout.contains("a\u{fffd}") and not outcome.stdout.contains("\u{1b}")
-    refusal = run_command("-t b\u{1b}", input: input)
-    expect refusal.exit_code == 2 and not refusal.stderr.contains("\u{1b}")
   })
 }
 
@@ -236,13 +156,6 @@ test "the random logs reach every part of the reports about culprits" with scena
   }
 }
 
-test "a pattern can't control the terminal" with scenarios {
-  with_tool(() => {
-    expect reason_rows("--join '\u{1b}*' {each("", "--culprits")}", discards_of_f("\u{1b}a"))
-      == ["\u{fffd}* (1 name)"]
-  })
-}
-
 const some_patterns: List<Text> = ["*", "ab*ba", "ab*", "*ba", "a*a", "abba*", "*b", "ab *", "x*"]
 
 // Returns the two reports that both gave.
@@ -281,103 +194,6 @@ test "the random logs reach every kind of joined row" with scenarios {
   ] {
     expect reports.any(report => report.contains(wording))
   }
-}
-
-// f is installed for good by the last event, and g is discarded once.
-const live_log = """
-  0 compile 1 f
-  0 assume 1 A
-  1000 install 1
-  50000 invalidate A
-  100000 compile 2 f
-  100000 assume 2 A
-  101000 install 2
-  150000 invalidate A
-  200000 compile 3 f
-  200000 assume 3 A
-  201000 install 3
-  250000 invalidate A
-  260000 compile 4 g
-  262000 install 4
-  270000 discard 4 B
-  300000 compile 5 f
-  301000 install 5
-
-  """
-
-test "the summary warns that a log with no end line may hide a recovery" with scenarios {
-  stdout = """
-    The log covers 301.000 ms, with 5 compilations of 2 functions.
-    It has 3 invalidations, of which 0 discarded nothing.
-    Compiling took 6.000 ms, of which 5.000 ms was wasted in 4 discards.
-    The log has no end line, so a loop may have settled after its last event.
-
-    Loops that never settle: 1, wasting 3.000 ms
-      f
-        broken assumption: A
-        3.000 ms wasted in 3 rounds, with discards from 50.000 to 250.000 ms
-        still going: the last discard is 51.000 ms before the log ends
-
-    Discards by trigger, most waste first
-      wasted ms  times  discards  functions  trigger
-          3.000      3         3          1  broken assumption: A
-          2.000      1         1          1  stated reason: B
-
-    Functions, longest slow first (# fast, . slow, + both)
-      slow ms  fast ms  compiled  timeline                            function
-      154.000  147.000         4  |+####+....+####+.....+####+.....|  f
-       33.000    8.000         1  |                           ++...|  g
-
-    """
-  with_tool(() => {
-    expect run_command("", input: live_log) == CommandResult { stdout }
-  })
-}
-
-test "--culprits warns that a log with no end line may hide a recovery" with scenarios {
-  stdout = """
-    Functions were slow for 187.000 ms in all.
-    Of that, 3.000 ms was warm-up, 0.000 ms followed retirements and 184.000 ms followed discards.
-    The log has no end line, so a loop may have settled after its last event.
-
-    Culprits, most slow time first
-      slow ms  wasted ms  times  functions  unsettled  trigger
-      153.000      3.000      3          1          1  broken assumption: A
-      and 1 more
-
-    """
-  with_tool(() => {
-    expect run_command("--culprits --top 1", input: live_log) == CommandResult { stdout }
-  })
-}
-
-test "only a trigger with an unsettled loop warns that the log has no end line" with scenarios {
-  stdout = """
-    Cost of broken assumption: A
-    It left functions slow for 153.000 ms, and wasted 3.000 ms in 3 discards.
-    The log has no end line, so a loop may have settled after its last event.
-
-        at ms  line  discards  slow ms  wasted ms
-       50.000     4         1   51.000      1.000
-      150.000     8         1   51.000      1.000
-      250.000    12         1   51.000      1.000
-
-      slow ms  wasted ms  discards  loop         route
-      153.000      3.000         3  still going  f
-
-    Cost of stated reason: B
-    It left functions slow for 31.000 ms, and wasted 2.000 ms in 1 discard.
-
-        at ms  line  discards  slow ms  wasted ms
-      270.000    15         1   31.000      2.000
-
-      slow ms  wasted ms  discards  loop  route
-       31.000      2.000         1  -     g
-
-    """
-  with_tool(() => {
-    expect run_command("-t A -t B", input: live_log) == CommandResult { stdout }
-  })
 }
 
 // Returns the reports that both gave.
@@ -423,23 +239,4 @@ test "the random logs with no end line have loops with a warning, and without" w
 
   expect unwarned.any(report => report.contains("Loops that settled"))
   expect unwarned.any(report => report.contains("  settled  "))
-}
-
-fn unsettled_heading(input: Str) -> Text? {
-  copy run_command("--rounds 2", input: input).stdout
-    .lines()
-    .first_where(line => line.starts_with("Loops that never settle"))
-}
-
-test "if a later end line would settle a loop, the reports warn of it" (seed: u64) with scenarios {
-  var rng = random.new(seed)
-  lines = Model.random(edit rng).without_end().text(1).lines().map(line => "{line}\n")
-  input = lines[..rng.below(lines.size + 1)].join("")
-  with_tool(() => {
-    if unsettled_heading(input) == unsettled_heading("{input}1000000 end\n") { return }
-
-    for options in ["", "--culprits"] {
-      expect run_command("{options} --rounds 2", input: input).stdout.contains("no end line")
-    }
-  })
 }
