@@ -10,6 +10,13 @@ pub fn with_tool(scene: fn()) {
   scenarios.run(main, autostart: false, files: [("small", small_log)], scene)
 }
 
+// Fails if the summary takes more than 20 MB to make.
+pub fn summary_in_little_memory(input: Str) -> Text {
+  tasks.isolated(limits: tasks.Limits { memory: 20 << 20 }, () => {
+    report(replayed(input), Options { file: none, functions: [], histories: false })
+  })
+}
+
 test "the log comes from a file or from standard input" with scenarios {
   with_tool(() => {
     expected = run_command("small")
@@ -42,13 +49,6 @@ test "--top takes a whole number from 1, and no history" with scenarios {
   with_tool(() => {
     outcome = run_command("small --top {options}")
     expect outcome.exit_code == 2 and outcome.stdout == "" and outcome.stderr.contains("--top")
-  })
-}
-
-// Fails if the summary takes more than 20 MB to make.
-pub fn summary_in_little_memory(input: Str) -> Text {
-  tasks.isolated(limits: tasks.Limits { memory: 20 << 20 }, () => {
-    report(replayed(input), Options { file: none, functions: [], histories: false })
   })
 }
 

@@ -1,4 +1,8 @@
 // Compares every byte of the reports with the model's, on random logs.
+//
+// Every shape of log goes through every report. A report that takes `--top` or `--join` is asked
+// for in every combination of with and without them. `--rounds` and the length of a tick are drawn
+// once for each log.
 import random
 import server/scenarios { CommandResult, run_command }
 import ../main { with_tool }
@@ -6,81 +10,131 @@ import ../model { Model }
 import ../model_report { Report }
 import ./common { alike_reasons }
 
-// Returns the two reports that both gave.
-fn compare_reports_on_random_log(seed: u64) -> Text {
+type Shape =
+  | plain        // It has every kind of event, and often has loops.
+  | tangled      // Its compilations mostly copy each other, so that routes tie.
+  | no_end_line  // It's plain, but stops at its last event.
+  | alike_names  // It's plain, but has many triggers, which the patterns can join in several ways.
+
+const some_patterns: List<Text> = ["*", "ab*ba", "ab*", "*ba", "a*a", "abba*", "*b", "ab *", "x*"]
+
+fn random_log(shape: Shape, edit rng: random.Rng) -> Model {
+  match shape {
+    :plain => Model.random(edit rng)
+    :tangled => Model.tangled(edit rng)
+    :no_end_line => Model.random(edit rng).without_end()
+    :alike_names => {
+      var reasons = copy alike_reasons
+      rng.shuffle(edit reasons)
+      Model.random(edit rng, reasons)
+    }
+  }
+}
+
+// A command line, and what the model says that it gives.
+data Case { options: Text, outcome: CommandResult }
+
+fn printing(options: Str, stdout: Str) -> Case {
+  Case { options, outcome: CommandResult { stdout } }
+}
+
+fn trigger_case(expected: Report, name: Str, min_rounds: Int, options: Str) -> Case {
+  outcome = match expected.trigger(name, min_rounds) {
+    some(stdout) => CommandResult { stdout }
+    none => CommandResult { exit_code: 2, stderr: "deopts: nothing was discarded for {name}\n" }
+  }
+
+  Case { options: "-t '{name}' {options}", outcome }
+}
+
+fn cases_for(whole: Report, edit rng: random.Rng) -> List<Case> {
+  (rounds_option, min_rounds) =
+    [("", 3), ("--rounds 3", 3), ("--rounds 2", 2), ("--rounds 2", 2)][rng.below(4)]
+  short = Report { ..whole, top: 1 + rng.below(3) }
+  patterns = List.filled_by(1 + rng.below(3), _ => some_patterns[rng.below(some_patterns.size)])
+  join_options = patterns.map(pattern => "--join '{pattern}'").join(" ")
+
+  var cases: List<Case> = [printing("--histories", whole.histories())]
+  for expected in [whole, short] {
+    options = rounds_option + if expected.top == whole.top { "" } else { " --top {expected.top}" }
+    cases.push(printing(options, expected.summary(min_rounds)))
+    cases.push(printing("--culprits {options}", expected.culprits(min_rounds)))
+
+    joined = Report { ..expected, patterns }
+    cases.push(printing("{options} {join_options}", joined.summary(min_rounds)))
+    cases.push(printing("--culprits {options} {join_options}", joined.culprits(min_rounds)))
+
+    // A log's first two reasons discard the most.
+    for name in whole.model.reasons[..2] {
+      cases.push(trigger_case(expected, name, min_rounds, options))
+    }
+  }
+
+  cases
+}
+
+// Returns the reports that the command and the model agreed on.
+fn compare(seed: u64, shape: Shape) -> List<Text> {
   var rng = random.new(seed)
-  model = Model.random(edit rng)
-  expected = Report { model, tick: [1, 250, 123_456_789][rng.below(3)] }
-  input = model.text(expected.tick)
-  min_rounds = 2 + rng.below(2)
-  summary = expected.summary(min_rounds)
-  histories = expected.histories()
-  short = Report { ..expected, top: 1 + rng.below(3) }
+  model = random_log(shape, edit rng)
+  tick = [1, 250, 123_456_789][rng.below(3)]
+  input = model.text(tick)
+  cases = cases_for(Report { model, tick }, edit rng)
   with_tool(() => {
-    options = if min_rounds == 3 { "" } else { "--rounds {min_rounds}" }
-    expect run_command(options, input: input) == CommandResult { stdout: summary }
-    expect run_command("--histories", input: input) == CommandResult { stdout: histories }
-    expect run_command("{options} --top {short.top}", input: input)
-      == CommandResult { stdout: short.summary(min_rounds) }
+    for case in cases {
+      expect run_command(case.options, input: input) == case.outcome
+    }
   })
 
-  summary + histories
+  cases.map(case => case.outcome.stdout)
 }
 
-test "every byte of both reports is as the model has it" (seed: u64) with scenarios {
-  _ = compare_reports_on_random_log(seed)
+test "every report on a plain log is as the model has it" (seed: u64) with scenarios {
+  _ = compare(seed, :plain)
 }
 
-test "the random logs reach every part of the reports" with scenarios {
-  reports = List.filled_by(60, seed => compare_reports_on_random_log(u64(seed)))
-  for wording in [
+test "every report on a tangled log is as the model has it" (seed: u64) with scenarios {
+  _ = compare(seed, :tangled)
+}
+
+test "every report on a log with alike names is as the model has it" (seed: u64) with scenarios {
+  _ = compare(seed, :alike_names)
+}
+
+test "every report on a log with no end line is as the model has it" (seed: u64) with scenarios {
+  _ = compare(seed, :no_end_line)
+}
+
+// The tests below show that those comparisons reach the parts of the reports that they're for.
+fn sample_reports(shape: Shape, logs: Int = 60) -> List<Text> {
+  var reports = List<Text>()
+  for seed in 0..logs { reports.append(compare(u64(seed), shape)) }
+  reports
+}
+
+fn missing_from(reports: [Text], wordings: [Str]) -> List<Str> {
+  wordings.filter(wording => not reports.any(report => report.contains(wording)))
+}
+
+test "the plain logs reach every part of the summary and the histories" with scenarios {
+  wordings = [
     "never settle: none",
     "never settle: 2",
     "that settled: 2",
     "made in its copy of",
-    "still going",
+    "still going:",
     "stopped, but",
     "outside any loop",
     "(in its copy of",
     "still compiling",
     "| ",
-  ] {
-    expect reports.any(report => report.contains(wording))
-  }
+  ]
+  expect missing_from(sample_reports(:plain), wordings) == []
 }
 
-// Returns the reports that both gave.
-fn compare_costs_on_random_log(seed: u64) -> Text {
-  var rng = random.new(seed)
-  model = if rng.below(3) == 0 { Model.tangled(edit rng) } else { Model.random(edit rng) }
-  top = if rng.below(2) == 0 { 1 + rng.below(3) } else { Int.max_value() }
-  expected = Report { model, tick: [1, 250, 123_456_789][rng.below(3)], top }
-  input = model.text(expected.tick)
-  min_rounds = 2 + rng.below(2)
-  options = "--rounds {min_rounds}" + if top == Int.max_value() { "" } else { " --top {top}" }
-  culprits = expected.culprits(min_rounds)
-  a = expected.trigger("a", min_rounds)
-  b = expected.trigger("b", min_rounds)
-  with_tool(() => {
-    expect run_command("--culprits {options}", input: input) == CommandResult { stdout: culprits }
-    for (name, report) in [("a", a), ("b", b)] {
-      expect run_command("-t {name} {options}", input: input) == match report {
-        some(stdout) => CommandResult { stdout }
-        none => CommandResult { exit_code: 2, stderr: "deopts: nothing was discarded for {name}\n" }
-      }
-    }
-  })
-
-  culprits + (a else "") + (b else "")
-}
-
-test "every byte about the culprits is as the model has it" (seed: u64) with scenarios {
-  _ = compare_costs_on_random_log(seed)
-}
-
-test "the random logs reach every part of the reports about culprits" with scenarios {
-  reports = List.filled_by(60, seed => compare_costs_on_random_log(u64(seed)))
-  for wording in [
+test "the plain and tangled logs reach every part of a trigger's report" with scenarios {
+  reports = sample_reports(:plain) + sample_reports(:tangled)
+  wordings = [
     "Cost of broken assumption",
     "Cost of stated reason",
     "  still going  ",
@@ -89,92 +143,28 @@ test "the random logs reach every part of the reports about culprits" with scena
     "  -  ",
     " > h > ",
     "and 2 more",
-  ] {
-    expect reports.any(report => report.contains(wording))
-  }
+  ]
+  expect missing_from(reports.filter(report => report.starts_with("Cost of")), wordings) == []
 }
 
-const some_patterns: List<Text> = ["*", "ab*ba", "ab*", "*ba", "a*a", "abba*", "*b", "ab *", "x*"]
-
-// Returns the two reports that both gave.
-fn compare_joins_on_random_log(seed: u64) -> Text {
-  var rng = random.new(seed), reasons = copy alike_reasons
-  rng.shuffle(edit reasons)
-  model = Model.random(edit rng, reasons)
-  patterns = List.filled_by(1 + rng.below(3), _ => some_patterns[rng.below(some_patterns.size)])
-  top = if rng.below(3) == 0 { 1 + rng.below(3) } else { Int.max_value() }
-  expected = Report { model, tick: 250, top, patterns }
-  input = model.text(expected.tick)
-  options = "--rounds 2 --top {top}" + patterns.map(pattern => " --join '{pattern}'").join("")
-  summary = expected.summary(2)
-  culprits = expected.culprits(2)
-  with_tool(() => {
-    expect run_command(options, input: input) == CommandResult { stdout: summary }
-    expect run_command("--culprits {options}", input: input) == CommandResult { stdout: culprits }
-  })
-
-  summary + culprits
-}
-
-test "every byte of the joined reports is as the model has it" (seed: u64) with scenarios {
-  _ = compare_joins_on_random_log(seed)
-}
-
-test "the random logs reach every kind of joined row" with scenarios {
-  reports = List.filled_by(60, seed => compare_joins_on_random_log(u64(seed)))
-  for wording in [
+test "the logs with alike names reach every kind of joined row" with scenarios {
+  wordings = [
     "broken assumption: ab*ba (",
     "stated reason: ab* (",
     "(1 name)",
     "(3 names)",
     "names)\n  and ",
     "  3  broken assumption: * (",  // More loops are unsettled than there are functions.
-  ] {
-    expect reports.any(report => report.contains(wording))
-  }
-}
-
-// Returns the reports that both gave.
-fn compare_on_random_live_log(seed: u64) -> List<Text> {
-  var rng = random.new(seed)
-  expected = Report {
-    model: Model.random(edit rng).without_end(),
-    tick: 250,
-    top: 1 + rng.below(3),
-  }
-
-  var reports: List<(Text, Text)> = [
-    ("", expected.summary(2)),
-    ("--culprits", expected.culprits(2)),
   ]
-  for name in ["a", "b"] {
-    if expected.trigger(name, 2) is some(report) { reports.push(("-t {name}", report)) }
-  }
 
-  input = expected.model.text(expected.tick)
-  with_tool(() => {
-    for (options, stdout) in reports {
-      expect run_command("{options} --rounds 2 --top {expected.top}", input: input)
-        == CommandResult { stdout }
-    }
-  })
-
-  reports.map(((_, report)) => report)
+  // Only about one log in a hundred has that last row.
+  expect missing_from(sample_reports(:alike_names, logs: 250), wordings) == []
 }
 
-test "every byte about a log with no end line is as the model has it" (seed: u64) with scenarios {
-  _ = compare_on_random_live_log(seed)
-}
-
-test "the random logs with no end line have loops with a warning, and without" with scenarios {
-  var reports = List<Text>()
-  for seed in 0..60 { reports.append(compare_on_random_live_log(u64(seed))) }
+test "the logs with no end line have loops with a warning, and without" with scenarios {
+  reports = sample_reports(:no_end_line)
   warned = reports.filter(report => report.contains("no end line"))
   unwarned = reports.filter(report => not report.contains("no end line"))
-  for wording in ["The log covers", "Functions were slow", "Cost of", "stopped"] {
-    expect warned.any(report => report.contains(wording))
-  }
-
-  expect unwarned.any(report => report.contains("Loops that settled"))
-  expect unwarned.any(report => report.contains("  settled  "))
+  expect missing_from(warned, ["The log covers", "Functions were slow", "Cost of", "stopped"]) == []
+  expect missing_from(unwarned, ["Loops that settled", "  settled  "]) == []
 }
