@@ -23,6 +23,26 @@ test "a contradiction is refused by its line, with no report" with scenarios {
   })
 }
 
+test "copying retired code whose assumption has since broken is refused" with scenarios {
+  input = """
+    0 compile 1 leaf
+    0 assume 1 A
+    1000 install 1
+    2000 retire 1
+    3000 invalidate A
+    4000 compile 2 top
+    4000 inline 2 1
+    5000 end
+
+    """
+  with_tool(() => {
+    expect run_command("", input: input) == CommandResult {
+      exit_code: 1,
+      stderr: "deopts: line 7: compilation 1 can't be copied, since it relied on a broken assumption\n",
+    }
+  })
+}
+
 test "a log with faults is refused at the first, whichever report was asked for" (seed: u64)
     with scenarios {
   var rng = random.new(seed)

@@ -238,6 +238,43 @@ test "joining neither makes a loop nor merges two" with scenarios {
   })
 }
 
+test "a joined row counts the unsettled loops of all its names" with scenarios {
+  input = """
+    0 compile 0 f
+    1000 install 0
+    5000 discard 0 r0
+    10000 compile 1 f
+    11000 install 1
+    15000 discard 1 r1
+    20000 compile 2 f
+    21000 install 2
+    25000 discard 2 r0
+    30000 compile 3 f
+    31000 install 3
+    35000 discard 3 r1
+    40000 compile 4 f
+    41000 install 4
+    45000 discard 4 r0
+    50000 compile 5 f
+    51000 install 5
+    55000 discard 5 r1
+
+    """
+  stdout = """
+    Functions were slow for 31.000 ms in all.
+    Of that, 1.000 ms was warm-up, 0.000 ms followed retirements and 30.000 ms followed discards.
+    The log has no end line, so a loop may have settled after its last event.
+
+    Culprits, most slow time first
+      slow ms  wasted ms  times  functions  unsettled  trigger
+       30.000      6.000      6          1          2  stated reason: r* (2 names)
+
+    """
+  with_tool(() => {
+    expect run_command("--culprits --join 'r*'", input: input) == CommandResult { stdout }
+  })
+}
+
 test "a joined row that ties goes by the earliest compilation of any of its names" with scenarios {
   input =
     "0 compile 1 f\n0 compile 2 g\n0 compile 3 h\n0 compile 4 i\n0 compile 5 j\n0 compile 6 k\n"

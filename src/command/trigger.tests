@@ -138,3 +138,44 @@ test "a route is that of the last discard, and of several on its line, the one s
     expect run_command("-t a", input: input).stdout.ends_with("3  -     f > middle\n")
   })
 }
+
+test "a route goes through retired code, and is that of the loop's last round" with scenarios {
+  input = """
+    0 compile 0 leaf
+    0 inline 0 x inner
+    0 assume x A
+    1000 install 0
+    2000 compile 1 top
+    2000 inline 1 0
+    3000 install 1
+    4000 retire 0
+    10000 invalidate A
+    11000 compile 2 leaf
+    11000 inline 2 y inner
+    11000 assume y A
+    12000 install 2
+    12000 compile 3 top
+    12000 inline 3 3a wrap
+    12000 inline 3a 2
+    14000 install 3
+    15000 retire 2
+    20000 invalidate A
+    100000 end
+
+    """
+  stdout = """
+    Cost of broken assumption: A
+    It left functions slow for 84.000 ms, and wasted 3.000 ms in 2 discards.
+
+       at ms  line  discards  slow ms  wasted ms
+      10.000     9         1    4.000      1.000
+      20.000    19         1   80.000      2.000
+
+      slow ms  wasted ms  discards  loop     route
+       84.000      3.000         2  stopped  top > wrap > leaf > inner
+
+    """
+  with_tool(() => {
+    expect run_command("-t A --rounds 2", input: input) == CommandResult { stdout }
+  })
+}
