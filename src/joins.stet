@@ -30,19 +30,19 @@ spec fn is_first_match(pattern: Pattern, text: Str, patterns: [Pattern]) -> Bool
 
 pub fn Joining.of(groups: [Group], patterns: [Pattern], names: Names) -> Joining {
   claim every group in groups {
-    :broken(name) | :stated(name) = group.trigger
-    is_label_of(result.label_of(group.trigger), group.trigger, names.text(name), patterns)
+    text = names.text(group.trigger.name())
+    is_label_of(result.label_of(group.trigger), group.trigger, text, patterns)
   }
 
   var matched = Map<Name, Pattern>()
   for done, group in groups {
     invariant every name, pattern in matched { is_first_match(pattern, names.text(name), patterns) }
     invariant every earlier in groups[..done] {
-      :broken(name) | :stated(name) = earlier.trigger
+      name = earlier.trigger.name()
       matched.has(name) or every each in patterns { not each.matches(names.text(name)) }
     }
 
-    :broken(name) | :stated(name) = group.trigger
+    name = group.trigger.name()
     text = names.text(name)
     if patterns.first_where(each => each.matches(text)) is some(pattern) { matched[name] = pattern }
   }
@@ -51,8 +51,7 @@ pub fn Joining.of(groups: [Group], patterns: [Pattern], names: Names) -> Joining
 }
 
 pub fn Joining.label_of(self, trigger: Trigger) -> Label {
-  :broken(name) | :stated(name) = trigger
-  pattern = @patterns.get(name) else return :own(trigger)
+  pattern = @patterns.get(trigger.name()) else return :own(trigger)
   match trigger {
     :broken(_) => :assumptions(pattern)
     :stated(_) => :reasons(pattern)

@@ -6,8 +6,7 @@ fn loops_in(text: Str, min_rounds: RoundCount = 3) -> Text {
   run = replayed(text)
   find(run, groups_by_trigger(run), histories(run), min_rounds)
     .map(found => {
-      (:broken(name) | :stated(name)) = found.trigger
-      cause = "{run.names.text(found.function)} {run.names.text(name)}"
+      cause = "{run.names.text(found.function)} {run.names.text(found.trigger.name())}"
       "{cause} {found.rounds.size}x {total_waste(found.discards)} {found.outcome.name}"
     })
     .join("; ")

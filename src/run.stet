@@ -54,6 +54,13 @@ pub data Run {
   harmless_invalidations: Int,  // those that discarded nothing
 }
 
+pub fn Trigger.name(self) -> Name {
+  claim self == :broken(result) or self == :stated(result)
+
+  (:broken(name) | :stated(name)) = self
+  name
+}
+
 pub fn Compilation.ended(self) -> Mark? {
   match @fate {
     :live => none
