@@ -3,7 +3,7 @@ part proofs/costs
 
 import ./charges { Charge, has_right_cause, is_cause_at, time_of, total_time }
 import ./history { History, are_histories_of }
-import ./joins { Joining, Label, Row }
+import ./joins { Joining, Label }
 import ./names { Name }
 import ./run { Mark, Run, Trigger }
 import ./waste { Discard, Group, all_discards, are_groups_of, total_waste }
@@ -40,9 +40,9 @@ pub spec fn is_for(charge: Charge, discards: [Discard]) -> Bool {
   }
 }
 
-pub spec fn has_group(charge: Charge, groups: [Group]) -> Bool {
+pub spec fn has_group(charge: Charge, groups: [Group<Trigger>]) -> Bool {
   charge.cause is not :discard(_, _) or any group in groups {
-    charge.trigger() == some(group.trigger) and is_for(charge, group.discards)
+    charge.trigger() == some(group.key) and is_for(charge, group.discards)
   }
 }
 
@@ -63,9 +63,9 @@ fn ranked<K>(take costs: List<Cost<K>>) -> List<Cost<K>> {
 }
 
 // Returns the cost of each group, worst first.
-pub fn by_trigger(groups: [Group], charges: [Charge]) -> List<Cost<Trigger>> {
+pub fn by_trigger(groups: [Group<Trigger>], charges: [Charge]) -> List<Cost<Trigger>> {
   proved require every i in 0..groups.size {
-    every j in 0..i { groups[i].trigger != groups[j].trigger }
+    every j in 0..i { groups[i].key != groups[j].key }
   }
 
   proved require every charge in charges { has_group(charge, groups) }
@@ -82,9 +82,8 @@ pub fn by_trigger(groups: [Group], charges: [Charge]) -> List<Cost<Trigger>> {
   }
 
   charged = charges.group_by(charge => charge.trigger())
-  costs = groups.map(
-    group => cost_of(group.trigger, group.discards, charged.get(some(group.trigger)) else [])
-  )
+  costs =
+    groups.map(group => cost_of(group.key, group.discards, charged.get(some(group.key)) else []))
   prove every cost in costs {
     cost.charges == charges.filter(charge => charge.trigger() == some(cost.key))
   } by {
@@ -96,19 +95,19 @@ pub fn by_trigger(groups: [Group], charges: [Charge]) -> List<Cost<Trigger>> {
 }
 
 // Returns the cost of each row that the patterns made, worst first.
-pub fn by_row(rows: [Row], charges: [Charge], joining: Joining) -> List<Cost<Label>> {
+pub fn by_row(rows: [Group<Label>], charges: [Charge], joining: Joining) -> List<Cost<Label>> {
   proved require every i in 0..rows.size {
-    every j in 0..i { rows[i].label != rows[j].label }
+    every j in 0..i { rows[i].key != rows[j].key }
   }
 
   proved require every charge in charges {
     charge.cause is not :discard(_, _)
-      or any row in rows { label_of_charge(charge, joining) == some(row.label) }
+      or any row in rows { label_of_charge(charge, joining) == some(row.key) }
   }
 
   claim has_own_charges(result, charges, charge => label_of_charge(charge, joining))
   claim result.size == rows.size and every row in rows {
-    any cost in result { cost.key == row.label and cost.discards == row.discards }
+    any cost in result { cost.key == row.key and cost.discards == row.discards }
   }
 
   claim every cost in result { cost.waste == cost.discards.sum(discard => discard.waste) }
@@ -123,7 +122,7 @@ pub fn by_row(rows: [Row], charges: [Charge], joining: Joining) -> List<Cost<Lab
   }
 
   charged = charges.group_by(charge => label_of_charge(charge, joining))
-  costs = rows.map(row => cost_of(row.label, row.discards, charged.get(some(row.label)) else []))
+  costs = rows.map(row => cost_of(row.key, row.discards, charged.get(some(row.key)) else []))
   prove every cost in costs {
     cost.charges == charges.filter(charge => label_of_charge(charge, joining) == some(cost.key))
   } by {

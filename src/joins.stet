@@ -7,9 +7,6 @@ import ./waste { Discard, Group }
 // What a row stands for: one trigger, or the triggers of one kind that went with a pattern.
 pub type Label = own(Trigger) | assumptions(Pattern) | reasons(Pattern)
 
-// The discards of all the triggers that have one label.
-pub data Row { label: Label, discards: List<Discard> }
-
 // The pattern that each trigger's name goes with, if any. Each is matched just once.
 pub type Joining { patterns: Map<Name, Pattern> }
 
@@ -28,21 +25,21 @@ spec fn is_first_match(pattern: Pattern, text: Str, patterns: [Pattern]) -> Bool
   }
 }
 
-pub fn Joining.of(groups: [Group], patterns: [Pattern], names: Names) -> Joining {
+pub fn Joining.of(groups: [Group<Trigger>], patterns: [Pattern], names: Names) -> Joining {
   claim every group in groups {
-    text = names.text(group.trigger.name())
-    is_label_of(result.label_of(group.trigger), group.trigger, text, patterns)
+    text = names.text(group.key.name())
+    is_label_of(result.label_of(group.key), group.key, text, patterns)
   }
 
   var matched = Map<Name, Pattern>()
   for done, group in groups {
     invariant every name, pattern in matched { is_first_match(pattern, names.text(name), patterns) }
     invariant every earlier in groups[..done] {
-      name = earlier.trigger.name()
+      name = earlier.key.name()
       matched.has(name) or every each in patterns { not each.matches(names.text(name)) }
     }
 
-    name = group.trigger.name()
+    name = group.key.name()
     text = names.text(name)
     if patterns.first_where(each => each.matches(text)) is some(pattern) { matched[name] = pattern }
   }
@@ -59,29 +56,29 @@ pub fn Joining.label_of(self, trigger: Trigger) -> Label {
 }
 
 // The discards of all the groups that have this label.
-spec fn discards_under(label: Label, groups: [Group], joining: Joining) -> [Discard] {
-  groups.filter(group => joining.label_of(group.trigger) == label).flat_map(group => group.discards)
+spec fn discards_under(label: Label, groups: [Group<Trigger>], joining: Joining) -> [Discard] {
+  groups.filter(group => joining.label_of(group.key) == label).flat_map(group => group.discards)
 }
 
 // Whether each label has one row, which has all of its groups' discards and no others.
-spec fn are_rows_of(rows: [Row], groups: [Group], joining: Joining) -> Bool {
+spec fn are_rows_of(rows: [Group<Label>], groups: [Group<Trigger>], joining: Joining) -> Bool {
   (every group in groups {
-    any row in rows { row.label == joining.label_of(group.trigger) }
+    any row in rows { row.key == joining.label_of(group.key) }
   })
     and (every i in 0..rows.size {
-      every j in 0..i { rows[i].label != rows[j].label }
+      every j in 0..i { rows[i].key != rows[j].key }
     })
     and every row in rows {
-      (any group in groups { row.label == joining.label_of(group.trigger) })
-        and row.discards == discards_under(row.label, groups, joining)
+      (any group in groups { row.key == joining.label_of(group.key) })
+        and row.discards == discards_under(row.key, groups, joining)
     }
 }
 
-// A row takes the place of its first group, so rows too are in the order of their first
-// compilations.
-pub fn rows(take groups: List<Group>, joining: Joining) -> List<Row> {
+// Returns a group for each row of a table. A row takes the place of its first trigger, so rows too
+// are in the order of their first compilations.
+pub fn rows(take groups: List<Group<Trigger>>, joining: Joining) -> List<Group<Label>> {
   proved require every i in 0..groups.size {
-    every j in 0..i { groups[i].trigger != groups[j].trigger }
+    every j in 0..i { groups[i].key != groups[j].key }
   }
 
   claim are_rows_of(result, old groups, joining)
@@ -92,28 +89,28 @@ pub fn rows(take groups: List<Group>, joining: Joining) -> List<Row> {
 
   // A trigger that matches no pattern keeps its row, and nothing is added to it.
   claim every group in old groups {
-    if joining.label_of(group.trigger) is :own(_) {
+    if joining.label_of(group.key) is :own(_) {
       any row in result {
-        row.label == :own(group.trigger) and row.discards == group.discards
+        row.key == :own(group.key) and row.discards == group.discards
       }
     }
   }
 
   // There may be millions of triggers, so only the rows that can be shared are looked up.
-  var found = List<Row>(), joined = Map<Label, Size>()
+  var found = List<Group<Label>>(), joined = Map<Label, Size>()
   for done, group in take groups {
     invariant are_rows_of(found, (old groups)[..done], joining)
-    invariant every label, index in joined { index < found.size and found[index].label == label }
-    invariant every row in found { row.label is :own(_) or joined.has(row.label) }
+    invariant every label, index in joined { index < found.size and found[index].key == label }
+    invariant every row in found { row.key is :own(_) or joined.has(row.key) }
     invariant found.sum(row => row.discards.sum(discard => discard.waste))
       == (old groups)[..done].sum(each => each.discards.sum(discard => discard.waste))
 
-    label = joining.label_of(group.trigger)
+    label = joining.label_of(group.key)
     if joined.get(label) is some(index) {
       found[index].discards.append(group.discards)
     } else {
       if label is not :own(_) { joined[label] = found.size }
-      found.push(Row { label, discards: group.discards })
+      found.push(Group { key: label, discards: group.discards })
     }
   }
 

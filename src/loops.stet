@@ -25,7 +25,12 @@ pub data Loop {
   outcome: Outcome,
 }
 
-pub fn find(run: Run, groups: [Group], histories: [History], min_rounds: RoundCount) -> List<Loop> {
+pub fn find(
+  run: Run,
+  groups: [Group<Trigger>],
+  histories: [History],
+  min_rounds: RoundCount,
+) -> List<Loop> {
   proved require are_groups_of(groups, all_discards(run)), are_histories_of(histories, run)
 
   claim share_out(result, all_discards(run))
@@ -56,19 +61,19 @@ pub fn find(run: Run, groups: [Group], histories: [History], min_rounds: RoundCo
         all,
         min_rounds,
         (trigger, name) => has_trigger(groups, done, trigger)
-          or (trigger == group.trigger and not _rest.has(name)),
+          or (trigger == group.key and not _rest.has(name)),
       )
       invariant every found in loops { is_well_judged(found, histories, run.end) }
 
-      prove discards == with_cause(all, function, group.trigger) by {
-        narrows(all, function, group.trigger)
+      prove discards == with_cause(all, function, group.key) by {
+        narrows(all, function, group.key)
       }
 
       rounds = rounds_of(discards)
       if rounds.size < min_rounds { continue }
 
       (last_discard, outcome) = ending_of(discards, rounds, fast_times[function], run.end)
-      added = Loop { function, trigger: group.trigger, discards, rounds, last_discard, outcome }
+      added = Loop { function, trigger: group.key, discards, rounds, last_discard, outcome }
       prove any history in histories {
         history.function == function
           and fast_times[function].stretches == fast_stretches(history.stretches)

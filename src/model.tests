@@ -395,7 +395,7 @@ fn findings_of(run: Run, min_rounds: loops.RoundCount) -> List<Text> {
     }
 
     lines = group.discards.map(each => each.started.line)
-    found.push("{spelled(group.trigger, names)} {lines} {waste.total_waste(group.discards)}")
+    found.push("{spelled(group.key, names)} {lines} {waste.total_waste(group.discards)}")
   }
 
   for each in loops.find(run, groups, histories, min_rounds) {

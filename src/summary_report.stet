@@ -1,11 +1,11 @@
 // The report on a whole run, as text.
 import ./churn { Churn }
 import ./history { History, Speed, are_histories_of }
-import ./joins { Joining, Row }
+import ./joins { Joining, Label }
 import ./loops { Loop, RoundCount }
 import ./names { Names }
 import ./patterns { Pattern }
-import ./run { Run }
+import ./run { Run, Trigger }
 import ./waste { Group, count_functions, count_lines, total_waste }
 import ./wording {
   Top, count, describe, describe_row, end_warning, millis, no_compilations, safe, shortened,
@@ -50,7 +50,7 @@ pub fn render(
   sections.join("\n")
 }
 
-fn overview(run: Run, histories: [History], groups: [Group]) -> Text {
+fn overview(run: Run, histories: [History], groups: [Group<Trigger>]) -> Text {
   compilations = count(run.compilations.size, "compilation")
   invalidations = count(run.invalidations, "invalidation")
   discards = count(groups.sum(group => group.discards.size), "discard")
@@ -115,7 +115,7 @@ fn churn_row(row: Churn, names: Names) -> List<Text> {
   ]
 }
 
-fn triggers_section(rows: [Row], names: Names, top: Top?) -> Text {
+fn triggers_section(rows: [Group<Label>], names: Names, top: Top?) -> Text {
   "Discards by trigger, most waste first\n" + top_table(
     [
       ("wasted ms", :right),
@@ -130,13 +130,13 @@ fn triggers_section(rows: [Row], names: Names, top: Top?) -> Text {
   )
 }
 
-fn trigger_row(row: Row, names: Names) -> List<Text> {
+fn trigger_row(row: Group<Label>, names: Names) -> List<Text> {
   [
     millis(total_waste(row.discards)),
     count_lines(row.discards).with_commas(),
     row.discards.size.with_commas(),
     count_functions(row.discards).with_commas(),
-    describe_row(row.label, row.discards, names),
+    describe_row(row.key, row.discards, names),
   ]
 }
 

@@ -12,8 +12,8 @@ pub data Discard {
   waste: Micros,
 } where started.line < discarded.line
 
-// All the discards that share a trigger, in the order that they were compiled.
-pub data Group { trigger: Trigger, discards: List<Discard> }
+// All the discards that share a key, such as their trigger.
+pub data Group<K> { key: K, discards: List<Discard> }
 
 fn discard_of(compilation: Compilation, run_end: Micros) -> Discard? {
   claim result == discard_for(compilation)
@@ -64,23 +64,24 @@ proof fn charges_add_up(compilations: [Compilation]) {
 }
 
 // Whether each trigger has one group, which has all of its discards and no others.
-pub spec fn are_groups_of(groups: [Group], discards: [Discard]) -> Bool {
+pub spec fn are_groups_of(groups: [Group<Trigger>], discards: [Discard]) -> Bool {
   (every discard in discards {
-    any group in groups { group.trigger == discard.trigger }
+    any group in groups { group.key == discard.trigger }
   })
     and (every i in 0..groups.size {
-      every j in 0..i { groups[i].trigger != groups[j].trigger }
+      every j in 0..i { groups[i].key != groups[j].key }
     })
     and every group in groups {
       group.discards.size > 0
-        and group.discards == discards.filter(each => each.trigger == group.trigger)
+        and group.discards == discards.filter(each => each.trigger == group.key)
     }
 }
 
-pub fn groups_by_trigger(run: Run) -> List<Group> {
+// The groups, and the discards in each, are in the order that they were first compiled.
+pub fn groups_by_trigger(run: Run) -> List<Group<Trigger>> {
   claim are_groups_of(result, all_discards(run))
   claim every group in result {
-    every discard in group.discards { discard.trigger == group.trigger }
+    every discard in group.discards { discard.trigger == group.key }
   }
 
   // The groups charge each discarded compilation's time once, and nothing else.
@@ -90,7 +91,7 @@ pub fn groups_by_trigger(run: Run) -> List<Group> {
   discards = discards_in(run)
   by_trigger = discards.group_by(discard => discard.trigger)
   proof sum_by_groups(discards, discard => discard.trigger, by_trigger, discard => discard.waste)
-  by_trigger.map((trigger, same) => Group { trigger, discards: same })
+  by_trigger.map((trigger, same) => Group { key: trigger, discards: same })
 }
 
 pub fn discards_in(run: Run) -> List<Discard> {

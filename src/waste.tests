@@ -5,7 +5,7 @@ fn charges(text: Str) -> Text {
   run = replayed(text)
   groups_by_trigger(run)
     .map(
-      group => "{describe(group.trigger, run.names)} {group.discards.size}x {total_waste(group.discards)}"
+      group => "{describe(group.key, run.names)} {group.discards.size}x {total_waste(group.discards)}"
     )
     .join("; ")
 }

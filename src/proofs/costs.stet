@@ -47,7 +47,12 @@ proof fn lookup_is_filter<K: Key + Copy>(
 }
 
 // A charge's cause is the fate of one of the run's compilations, so its discard is in a group.
-pub proof fn all_have_groups(run: Run, histories: [History], groups: [Group], charges: [Charge]) {
+pub proof fn all_have_groups(
+  run: Run,
+  histories: [History],
+  groups: [Group<Trigger>],
+  charges: [Charge],
+) {
   require are_histories_of(histories, run), are_groups_of(groups, all_discards(run))
   require every charge in charges {
     any history in histories { has_right_cause(charge, history) }

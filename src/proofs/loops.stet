@@ -16,8 +16,8 @@ spec fn are_found(
 }
 
 // Whether one of the first `count` groups has the trigger.
-spec fn has_trigger(groups: [Group], count: Int, trigger: Trigger) -> Bool {
-  any index, group in groups { index < count and group.trigger == trigger }
+spec fn has_trigger(groups: [Group<Trigger>], count: Int, trigger: Trigger) -> Bool {
+  any index, group in groups { index < count and group.key == trigger }
 }
 
 proof fn filter_twice<T: Exact>(
