@@ -3,7 +3,6 @@ part proofs/costs
 
 import ./charges { Charge, has_right_cause, is_cause_at, time_of, total_time }
 import ./history { History, are_histories_of }
-import ./joins { Joining, Label }
 import ./names { Name }
 import ./run { Mark, Run, Trigger }
 import ./waste { Discard, Group, all_discards, are_groups_of, total_waste }
@@ -40,14 +39,19 @@ pub spec fn is_for(charge: Charge, discards: [Discard]) -> Bool {
   }
 }
 
-pub spec fn has_group(charge: Charge, groups: [Group<Trigger>]) -> Bool {
+// Whether the charge's discard, if it has one, is in the group that `key_of` gives its trigger.
+pub spec fn has_group<K: Equal + Copy>(
+  charge: Charge,
+  groups: [Group<K>],
+  key_of: fn(Trigger) -> K,
+) -> Bool {
   charge.cause is not :discard(_, _) or any group in groups {
-    charge.trigger() == some(group.key) and is_for(charge, group.discards)
+    charge.trigger().map(key_of) == some(group.key) and is_for(charge, group.discards)
   }
 }
 
 // Whether the culprit's slow time is all for its own discards.
-pub spec fn is_whole(culprit: Cost<Trigger>) -> Bool {
+pub spec fn is_whole<K: Equal + Copy>(culprit: Cost<K>) -> Bool {
   culprit.slow_time == time_of(culprit.charges)
     and every charge in culprit.charges { is_for(charge, culprit.discards) }
 }
@@ -56,90 +60,57 @@ fn cost_of<K>(take key: K, discards: [Discard], charges: [Charge]) -> Cost<K> {
   Cost { key, discards, charges, slow_time: total_time(charges), waste: total_waste(discards) }
 }
 
-// Those that tie keep their order, which is that of their earliest compilations.
-fn ranked<K>(take costs: List<Cost<K>>) -> List<Cost<K>> {
+// Puts the worst first. Those that tie keep their order, which is that of their earliest
+// compilations.
+pub fn ranked<K>(take costs: List<Cost<K>>) -> List<Cost<K>> {
+  claim is_permutation(result, old costs)
+
   costs.sort_by(cost => (-cost.slow_time, -cost.waste))
   costs
 }
 
-// Returns the cost of each group, worst first.
-pub fn by_trigger(groups: [Group<Trigger>], charges: [Charge]) -> List<Cost<Trigger>> {
+// Returns the cost of each group, in the same order. A group has the discards of one trigger or of
+// several, and `key_of` says which group a trigger is in.
+pub fn by_group<K: Key + Copy>(
+  groups: [Group<K>],
+  charges: [Charge],
+  key_of: pure fn(Trigger) -> K,
+) -> List<Cost<K>> {
   proved require every i in 0..groups.size {
     every j in 0..i { groups[i].key != groups[j].key }
   }
 
-  proved require every charge in charges { has_group(charge, groups) }
-  claim has_own_charges(result, charges, charge => charge.trigger())
-  claim every culprit in result { is_whole(culprit) }
+  proved require every charge in charges { has_group(charge, groups, key_of) }
+  claim has_own_charges(result, charges, charge => charge.trigger().map(key_of))
+  claim result.size == groups.size and every index, group in groups {
+    result[index].key == group.key and result[index].discards == group.discards
+  }
+
+  claim every cost in result {
+    is_whole(cost) and cost.waste == cost.discards.sum(discard => discard.waste)
+  }
+
   claim result.sum(cost => cost.slow_time)
       == time_of(charges.filter(charge => charge.cause is :discard(_, _))) by {
     shares_add_up(
       result,
       charges,
-      charge => charge.trigger(),
+      charge => charge.trigger().map(key_of),
       charge => charge.cause is :discard(_, _),
     )
   }
 
-  charged = charges.group_by(charge => charge.trigger())
+  charged = charges.group_by(charge => charge.trigger().map(key_of))
   costs =
     groups.map(group => cost_of(group.key, group.discards, charged.get(some(group.key)) else []))
   prove every cost in costs {
-    cost.charges == charges.filter(charge => charge.trigger() == some(cost.key))
+    cost.charges == charges.filter(charge => charge.trigger().map(key_of) == some(cost.key))
   } by {
-    lookup_is_filter(charges, charge => charge.trigger(), charged, some(cost.key))
+    lookup_is_filter(charges, charge => charge.trigger().map(key_of), charged, some(cost.key))
   }
 
   prove every cost in costs { is_whole(cost) }
-  ranked(costs)
-}
-
-// Returns the cost of each row that the patterns made, worst first.
-pub fn by_row(rows: [Group<Label>], charges: [Charge], joining: Joining) -> List<Cost<Label>> {
-  proved require every i in 0..rows.size {
-    every j in 0..i { rows[i].key != rows[j].key }
-  }
-
-  proved require every charge in charges {
-    charge.cause is not :discard(_, _)
-      or any row in rows { label_of_charge(charge, joining) == some(row.key) }
-  }
-
-  claim has_own_charges(result, charges, charge => label_of_charge(charge, joining))
-  claim result.size == rows.size and every row in rows {
-    any cost in result { cost.key == row.key and cost.discards == row.discards }
-  }
-
-  claim every cost in result { cost.waste == cost.discards.sum(discard => discard.waste) }
-  claim result.sum(cost => cost.slow_time)
-      == time_of(charges.filter(charge => charge.cause is :discard(_, _))) by {
-    shares_add_up(
-      result,
-      charges,
-      charge => label_of_charge(charge, joining),
-      charge => charge.cause is :discard(_, _),
-    )
-  }
-
-  charged = charges.group_by(charge => label_of_charge(charge, joining))
-  costs = rows.map(row => cost_of(row.key, row.discards, charged.get(some(row.key)) else []))
-  prove every cost in costs {
-    cost.charges == charges.filter(charge => label_of_charge(charge, joining) == some(cost.key))
-  } by {
-    lookup_is_filter(charges, charge => label_of_charge(charge, joining), charged, some(cost.key))
-  }
-
-  ranked(costs)
-}
-
-fn label_of_charge(charge: Charge, joining: Joining) -> Label? {
-  claim if charge.cause is :discard(trigger, _) {
-    result == joining.label_of(trigger)
-  } else {
-    result is none
-  }
-
-  joining.label_of(try charge.trigger())
+  costs
 }
 
 // Returns the cost of each function that the trigger discarded, worst first.

@@ -32,6 +32,8 @@ pub fn render(
     if found.outcome != :settled { unsettled.increment(joining.label_of(found.trigger)) }
   }
 
+  rows = joins.rows(groups, joining)
+  culprits = costs.by_group(rows, charged, trigger => joining.label_of(trigger))
   warning = end_warning(run, not unsettled.is_empty())
   "{overview(charged)}{warning}\nCulprits, most slow time first\n" + top_table(
     [
@@ -42,7 +44,7 @@ pub fn render(
       ("unsettled", :right),
       ("trigger", :left),
     ],
-    costs.by_row(joins.rows(groups, joining), charged, joining),
+    costs.ranked(culprits),
     top,
     culprit => culprit_row(culprit, unsettled.get(culprit.key) else 0, run.names),
   )

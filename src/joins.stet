@@ -27,8 +27,7 @@ spec fn is_first_match(pattern: Pattern, text: Str, patterns: [Pattern]) -> Bool
 
 pub fn Joining.of(groups: [Group<Trigger>], patterns: [Pattern], names: Names) -> Joining {
   claim every group in groups {
-    text = names.text(group.key.name())
-    is_label_of(result.label_of(group.key), group.key, text, patterns)
+    is_label_of(result.label_of(group.key), group.key, names.text(group.key.name()), patterns)
   }
 
   var matched = Map<Name, Pattern>()
@@ -82,6 +81,14 @@ pub fn rows(take groups: List<Group<Trigger>>, joining: Joining) -> List<Group<L
   }
 
   claim are_rows_of(result, old groups, joining)
+
+  // Each trigger's discards are all in its row.
+  claim every group in old groups {
+    any row in result {
+      row.key == joining.label_of(group.key)
+        and every discard in group.discards { row.discards.has(discard) }
+    }
+  }
 
   // No waste is lost or counted twice.
   claim result.sum(row => row.discards.sum(discard => discard.waste))

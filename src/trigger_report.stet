@@ -26,7 +26,7 @@ pub fn render(
   groups = waste.groups_by_trigger(run)
   charged = charges.find(histories)
   proof costs.all_have_groups(run, histories, groups, charged)
-  culprits = costs.by_trigger(groups, charged)
+  culprits = costs.by_group(groups, charged, trigger => trigger)
   chosen = positions_of(asked, culprits, run.names)
   found = loops.find(run, groups, histories, min_rounds)
   outcomes = Map.of(found, each => ((each.trigger, each.function), each.outcome))

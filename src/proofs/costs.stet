@@ -58,9 +58,9 @@ pub proof fn all_have_groups(
     any history in histories { has_right_cause(charge, history) }
   }
 
-  claim every charge in charges { has_group(charge, groups) } by {
+  claim every charge in charges { has_group(charge, groups, trigger => trigger) } by {
     prove every history in histories {
-      if has_right_cause(charge, history) { has_group(charge, groups) }
+      if has_right_cause(charge, history) { has_group(charge, groups, trigger => trigger) }
     } by {
       is_for_a_discard(run, history, charge)
     }
