@@ -1,8 +1,7 @@
 // Finds the functions that are discarded for many triggers, outside any loop.
 import ./loops { Loop, RoundCount, has_one_cause }
 import ./names { Name }
-import ./run { Run }
-import ./waste { Discard, all_discards, count_triggers, discards_in }
+import ./waste { Discard, count_triggers }
 
 // All of one function's discards that are in no loop, in the order that they were compiled.
 pub data Churn { function: Name, discards: List<Discard>, trigger_count: Size }
@@ -39,9 +38,9 @@ spec fn is_listing_of(listed: [Churn], discards: [Discard], min_triggers: Int) -
 }
 
 // Returns the functions in the order of their discards' earliest compilations.
-pub fn find(run: Run, loops: [Loop], min_triggers: RoundCount) -> List<Churn> {
+pub fn find(discards: [Discard], loops: [Loop], min_triggers: RoundCount) -> List<Churn> {
   proved require every found in loops { has_one_cause(found) }
-  claim is_listing_of(result, outside_loops(all_discards(run), loops), min_triggers)
+  claim is_listing_of(result, outside_loops(discards, loops), min_triggers)
 
   // No discard is told both in a loop and here.
   claim every churn in result {
@@ -50,7 +49,7 @@ pub fn find(run: Run, loops: [Loop], min_triggers: RoundCount) -> List<Churn> {
     }
   }
 
-  listing_of(without_loops(discards_in(run), loops), min_triggers)
+  listing_of(without_loops(discards, loops), min_triggers)
 }
 
 fn without_loops(discards: [Discard], loops: [Loop]) -> List<Discard> {

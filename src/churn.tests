@@ -1,11 +1,10 @@
+import ./analysis { Analysis }
 import ./helpers { replayed }
-import ./history { histories }
-import ./loops
-import ./waste { groups_by_trigger }
 
 fn churn_in(text: Str, min_rounds: RoundCount = 3) -> Text {
   run = replayed(text)
-  find(run, loops.find(run, groups_by_trigger(run), histories(run), min_rounds), min_rounds)
+  analyzed = Analysis.of(run, min_rounds)
+  find(analyzed.discards, analyzed.loops, min_rounds)
     .map(
       churn => "{run.names.text(churn.function)} {churn.discards.map(each => each.started.line)}"
     )

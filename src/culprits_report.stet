@@ -1,35 +1,25 @@
 // The triggers, ranked by the slow running that they caused, as text.
+import ./analysis { Analysis }
 import ./charges { Charge }
 import ./costs { Cost }
-import ./history { History, are_histories_of }
 import ./joins { Joining, Label }
-import ./loops { RoundCount }
 import ./names { Names }
 import ./patterns { Pattern }
-import ./run { Run }
 import ./waste { count_functions, count_lines }
-import ./wording { Top, describe_row, end_warning, millis, no_compilations, top_table }
+import ./wording { Top, describe_row, end_warning, millis, top_table }
 
-pub fn render(
-  run: Run,
-  histories: [History],
-  min_rounds: RoundCount,
-  top: Top?,
-  patterns: [Pattern],
-) -> Text {
-  proved require are_histories_of(histories, run)
+pub fn render(take analysis: Analysis, top: Top?, patterns: [Pattern]) -> Text {
+  proved require analysis.is_sound()
 
-  if histories.is_empty() { return no_compilations }
-
+  Analysis { run, histories, groups, loops, .. } = take analysis
   charged = charges.find(histories)
-  groups = waste.groups_by_trigger(run)
   if groups.is_empty() { return "{overview(charged)}\nCulprits: none\n" }
 
   proof costs.all_have_groups(run, histories, groups, charged)
   joining = Joining.of(groups, patterns, run.names)
   var unsettled = Map<Label, Int>()
-  for found in loops.find(run, groups, histories, min_rounds) {
-    if found.outcome != :settled { unsettled.increment(joining.label_of(found.trigger)) }
+  for found in loops {
+    if found.is_unsettled() { unsettled.increment(joining.label_of(found.trigger)) }
   }
 
   rows = joins.rows(groups, joining)

@@ -25,6 +25,9 @@ pub data Loop {
   outcome: Outcome,
 }
 
+// Whether the reports count it among the loops that never settle.
+pub fn Loop.is_unsettled(self) -> Bool { @outcome != :settled }
+
 pub fn find(
   run: Run,
   groups: [Group<Trigger>],
@@ -46,6 +49,9 @@ pub fn find(
       <= run.compilations.sum(each => charge_for(each)) by {
     shares_add_up(result, all_discards(run))
   }
+
+  // Without discards, there's no need to go through the histories.
+  if groups.is_empty() { return [] }
 
   spec all = all_discards(run)
   fast_times = fast_times_by_function(histories)

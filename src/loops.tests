@@ -1,10 +1,10 @@
 import ./helpers { replayed }
 import ./history { histories }
-import ./waste { groups_by_trigger, total_waste }
+import ./waste { discards_in, groups_by_trigger, total_waste }
 
 fn loops_in(text: Str, min_rounds: RoundCount = 3) -> Text {
   run = replayed(text)
-  find(run, groups_by_trigger(run), histories(run), min_rounds)
+  find(run, groups_by_trigger(discards_in(run)), histories(run), min_rounds)
     .map(found => {
       cause = "{run.names.text(found.function)} {run.names.text(found.trigger.name())}"
       "{cause} {found.rounds.size}x {total_waste(found.discards)} {found.outcome.name}"

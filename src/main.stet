@@ -3,6 +3,7 @@ import cli
 import io
 import streams
 import system
+import ./analysis { Analysis }
 import ./culprits_report
 import ./history { History }
 import ./history_report
@@ -13,7 +14,7 @@ import ./replay { Replay }
 import ./run { Run }
 import ./summary_report
 import ./trigger_report { NothingDiscarded }
-import ./wording { Top, no_compilations }
+import ./wording { Top }
 
 // Reads a runtime's compiler log, and finds the assumptions that keep getting fast code thrown
 // away. Reads standard input if LOG is missing or is -.
@@ -41,6 +42,17 @@ Options is cli.Cli {
   patterns as "--join PATTERN",
   triggers as "-t --trigger NAME",
   functions as "-f --function NAME"
+}
+
+// Which report the options ask for.
+type Report = summary | culprits | triggers | functions | histories
+
+fn Options.report(self) -> Report {
+  if @culprits { return :culprits }
+  if not @triggers.is_empty() { return :triggers }
+  if not @functions.is_empty() { return :functions }
+  if @histories { return :histories }
+  :summary
 }
 
 type Failure = bad_line(number: Int, message: Text) | unknown_function(Text)
@@ -130,24 +142,25 @@ fn history_of(function: Str, histories: [History], run: Run) -> read History {
     else fail Failure.unknown_function(function)
 }
 
-fn report(run: Run, options: Options) -> Text {
+fn render(run: Run, options: Options) -> Text {
   claim never fails Failure(:bad_line(_, _))
 
-  histories = history.histories(run)
-  if options.histories {
-    if histories.is_empty() { return no_compilations }
+  // A report on a name has its own refusal, for any log that doesn't have that name.
+  report = options.report()
+  if run.compilations.is_empty() and report is :summary | :culprits | :histories {
+    return "The log has no compilations.\n"
+  }
 
-    histories.map(each => history_report.render(each, run)).join("\n")
-  } else if options.culprits {
-    culprits_report.render(run, histories, options.rounds, options.top, options.patterns)
-  } else if not options.triggers.is_empty() {
-    trigger_report.render(run, histories, options.triggers, options.rounds, options.top)
-  } else if options.functions.is_empty() {
-    summary_report.render(run, histories, options.rounds, options.top, options.patterns)
-  } else {
-    options.functions
-      .map(name => history_report.render(history_of(name, histories, run), run))
-      .join("\n")
+  Options { rounds, top, patterns, triggers, functions, .. } = options
+  match report {
+    :summary => summary_report.render(Analysis.of(run, rounds), top, patterns)
+    :culprits => culprits_report.render(Analysis.of(run, rounds), top, patterns)
+    :triggers => trigger_report.render(Analysis.of(run, rounds), triggers, top)
+    :functions => {
+      histories = history.histories(run)
+      functions.map(name => history_report.render(history_of(name, histories, run), run)).join("\n")
+    }
+    :histories => history.histories(run).map(each => history_report.render(each, run)).join("\n")
   }
 }
 
@@ -165,7 +178,7 @@ fn main() -> u8 {
   claim if cli.report called { read_run never called }
 
   options = cli.read<Options>("deopts") catch e { return cli.report(e) }
-  text = report(read_run(options.file), options) catch e {
+  text = render(read_run(options.file), options) catch e {
     return match e {
       Failure(:bad_line(number, message)) => report_error(1, "line {number}: {message}")
       Failure(:unknown_function(name)) => report_error(2, "the log has no compilation of {name}")

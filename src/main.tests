@@ -13,7 +13,7 @@ pub fn with_tool(scene: fn()) {
 // Fails if the summary takes more than 20 MB to make.
 pub fn summary_in_little_memory(input: Str) -> Text {
   tasks.isolated(limits: tasks.Limits { memory: 20 << 20 }, () => {
-    report(replayed(input), Options { file: none, functions: [], histories: false })
+    render(replayed(input), Options { file: none, functions: [], histories: false })
   })
 }
 

@@ -2,8 +2,8 @@
 // program: it gives each copy its own list of assumptions, and looks at time a microsecond at a
 // time.
 import random
+import ./analysis { Analysis }
 import ./charges
-import ./history
 import ./log
 import ./loops
 import ./names { Names }
@@ -364,7 +364,7 @@ fn findings_of(run: Run, min_rounds: loops.RoundCount) -> List<Text> {
     "{each.id} ended {each.ended()?.at else -1} {through}"
   })
 
-  histories = history.histories(run)
+  Analysis { histories, groups, loops: found_loops, .. } = Analysis.of(run, min_rounds)
   for each in histories {
     for stretch in each.stretches {
       for at in stretch.from..stretch.to {
@@ -385,7 +385,6 @@ fn findings_of(run: Run, min_rounds: loops.RoundCount) -> List<Text> {
     }
   }
 
-  groups = waste.groups_by_trigger(run)
   routes = Routes.of(run)
   for group in groups {
     for each in group.discards {
@@ -398,7 +397,7 @@ fn findings_of(run: Run, min_rounds: loops.RoundCount) -> List<Text> {
     found.push("{spelled(group.key, names)} {lines} {waste.total_waste(group.discards)}")
   }
 
-  for each in loops.find(run, groups, histories, min_rounds) {
+  for each in found_loops {
     rounds = each.rounds.map(mark => mark.at)
     found.push(
       "loop {names.text(each.function)} {spelled(each.trigger, names)} {rounds} {waste.total_waste(each.discards)} {each.outcome.name}"

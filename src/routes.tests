@@ -1,12 +1,10 @@
 import ./helpers { replayed }
-import ./waste { groups_by_trigger }
+import ./waste { discards_in }
 
 // The route of the discard of the function `top`. Every event of the log is at time 0.
 fn top_route(events: Str) -> Text {
   run = replayed("0 {events.replace("; ", "; 0 ")}")
-  discard = groups_by_trigger(run)
-      .flat_map(group => group.discards)
-      .first_where(each => run.names.text(each.function) == "top")
+  discard = discards_in(run).first_where(each => run.names.text(each.function) == "top")
     else panic("top was discarded")
   Routes.of(run).names(discard).map(name => run.names.text(name)).join(" > ")
 }

@@ -1,34 +1,25 @@
 // The report on a whole run, as text.
+import ./analysis { Analysis }
 import ./churn { Churn }
-import ./history { History, Speed, are_histories_of }
+import ./history { History, Speed }
 import ./joins { Joining, Label }
-import ./loops { Loop, RoundCount }
+import ./loops { Loop }
 import ./names { Names }
 import ./patterns { Pattern }
 import ./run { Run, Trigger }
 import ./waste { Group, count_functions, count_lines, total_waste }
 import ./wording {
-  Top, count, describe, describe_row, end_warning, millis, no_compilations, safe, shortened,
-  top_table,
+  Top, count, describe, describe_row, end_warning, millis, safe, shortened, top_table,
 }
 
 const timeline_width = 32
 
-pub fn render(
-  run: Run,
-  histories: [History],
-  min_rounds: RoundCount,
-  top: Top? = none,
-  patterns: [Pattern] = [],
-) -> Text {
-  proved require are_histories_of(histories, run)
+pub fn render(take analysis: Analysis, top: Top? = none, patterns: [Pattern] = []) -> Text {
+  proved require analysis.is_sound()
 
-  if histories.is_empty() { return no_compilations }
-
-  groups = waste.groups_by_trigger(run)
-  found = loops.find(run, groups, histories, min_rounds)
-  unsettled = found.filter(each => each.outcome != :settled)
-  settled = found.filter(each => each.outcome == :settled)
+  Analysis { run, min_rounds, histories, discards, groups, loops: found } = take analysis
+  unsettled = found.filter(each => each.is_unsettled())
+  settled = found.filter(each => not each.is_unsettled())
 
   var sections: List<Text> = [
     overview(run, histories, groups) + end_warning(run, not unsettled.is_empty()),
@@ -38,7 +29,7 @@ pub fn render(
     sections.push(loops_section("Loops that settled", settled, run, top))
   }
 
-  churning = churn.find(run, found, min_rounds)
+  churning = churn.find(discards, found, min_rounds)
   if not churning.is_empty() { sections.push(churn_section(churning, run.names, top)) }
 
   if not groups.is_empty() {

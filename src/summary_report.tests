@@ -20,7 +20,7 @@ test "a timeline fits the shortest and the longest run" {
 
 fn summary(text: Str) -> Text {
   run = replayed(text)
-  render(run, histories(run), 3)
+  render(Analysis.of(run, 3))
 }
 
 test "the summary adds up the waste, and puts the worst first" {

@@ -1,12 +1,12 @@
 // What some triggers cost, line by line and function by function, as text.
+import ./analysis { Analysis }
 import ./charges
 import ./costs { Cost, is_whole }
-import ./history { History, are_histories_of }
-import ./loops { Outcome, RoundCount }
+import ./loops { Outcome }
 import ./names { Name, Names }
 import ./routes { Routes }
-import ./run { Mark, Run, Trigger }
-import ./waste
+import ./run { Mark, Trigger }
+import ./waste { Group }
 import ./wording { Top, count, describe, end_warning, millis, top_table }
 
 pub data NothingDiscarded { names: List<Text> }
@@ -14,23 +14,16 @@ pub data NothingDiscarded { names: List<Text> }
 // How each loop came out, by its trigger and its function.
 type Outcomes = Map<(Trigger, Name), Outcome>
 
-pub fn render(
-  run: Run,
-  histories: [History],
-  asked: [Text],
-  min_rounds: RoundCount,
-  top: Top?,
-) -> Text {
-  proved require are_histories_of(histories, run)
+pub fn render(take analysis: Analysis, asked: [Text], top: Top?) -> Text {
+  proved require analysis.is_sound()
 
-  groups = waste.groups_by_trigger(run)
+  Analysis { run, histories, groups, loops, .. } = take analysis
+  chosen = positions_of(asked, groups, run.names)
   charged = charges.find(histories)
   proof costs.all_have_groups(run, histories, groups, charged)
   culprits = costs.by_group(groups, charged, trigger => trigger)
-  chosen = positions_of(asked, culprits, run.names)
-  found = loops.find(run, groups, histories, min_rounds)
-  outcomes = Map.of(found, each => ((each.trigger, each.function), each.outcome))
-  unsettled = Set.of(found.filter(each => each.outcome != :settled).map(each => each.trigger))
+  outcomes = Map.of(loops, each => ((each.trigger, each.function), each.outcome))
+  unsettled = Set.of(loops.filter(each => each.is_unsettled()).map(each => each.trigger))
   routes = Routes.of(run)
   chosen
     .map(index => {
@@ -43,9 +36,9 @@ pub fn render(
 }
 
 // A name may be both an assumption and a stated reason.
-fn positions_of(asked: [Text], culprits: [Cost<Trigger>], names: Names) -> List<Size> {
+fn positions_of(asked: [Text], groups: [Group<Trigger>], names: Names) -> List<Size> {
   var positions = Map<Trigger, Size>(), chosen = List<Size>(), unknown = Set<Text>()
-  for index, culprit in culprits { positions[culprit.key] = index }
+  for index, group in groups { positions[group.key] = index }
   for text in asked {
     triggers: List<Trigger> = match names.find(text) {
       some(name) => [:broken(name), :stated(name)]

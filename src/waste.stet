@@ -78,17 +78,16 @@ pub spec fn are_groups_of(groups: [Group<Trigger>], discards: [Discard]) -> Bool
 }
 
 // The groups, and the discards in each, are in the order that they were first compiled.
-pub fn groups_by_trigger(run: Run) -> List<Group<Trigger>> {
-  claim are_groups_of(result, all_discards(run))
+pub fn groups_by_trigger(discards: [Discard]) -> List<Group<Trigger>> {
+  claim are_groups_of(result, discards)
   claim every group in result {
     every discard in group.discards { discard.trigger == group.key }
   }
 
-  // The groups charge each discarded compilation's time once, and nothing else.
+  // The groups have each discard's waste once, and nothing else.
   claim result.sum(group => group.discards.sum(discard => discard.waste))
-    == run.compilations.sum(each => charge_for(each))
+    == discards.sum(discard => discard.waste)
 
-  discards = discards_in(run)
   by_trigger = discards.group_by(discard => discard.trigger)
   proof sum_by_groups(discards, discard => discard.trigger, by_trigger, discard => discard.waste)
   by_trigger.map((trigger, same) => Group { key: trigger, discards: same })

@@ -3,7 +3,7 @@ import ./wording { describe }
 
 fn charges(text: Str) -> Text {
   run = replayed(text)
-  groups_by_trigger(run)
+  groups_by_trigger(discards_in(run))
     .map(
       group => "{describe(group.key, run.names)} {group.discards.size}x {total_waste(group.discards)}"
     )

@@ -6,8 +6,6 @@ import ./names { Names }
 import ./run { Run, Trigger }
 import ./waste { Discard, count_triggers }
 
-pub const no_compilations = "The log has no compilations.\n"
-
 // The line, if any, that ends a report's opening paragraph.
 pub fn end_warning(run: Run, has_unsettled_loop: Bool) -> Str {
   if run.has_end_line or not has_unsettled_loop { return "" }
