@@ -34,8 +34,8 @@ pub fn Joining.of(groups: [Group<Trigger>], patterns: [Pattern], names: Names) -
   for done, group in groups {
     invariant every name, pattern in matched { is_first_match(pattern, names.text(name), patterns) }
     invariant every earlier in groups[..done] {
-      name = earlier.key.name()
-      matched.has(name) or every each in patterns { not each.matches(names.text(name)) }
+      text = names.text(earlier.key.name())
+      matched.has(earlier.key.name()) or every each in patterns { not each.matches(text) }
     }
 
     name = group.key.name()
