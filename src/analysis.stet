@@ -2,7 +2,7 @@
 import ./history { History, are_histories_of }
 import ./loops { Loop, RoundCount, has_one_cause }
 import ./run { Run, Trigger }
-import ./waste { Discard, Group, all_discards, are_groups_of, charge_for }
+import ./waste { Discard, Group, all_discards, are_groups_of, waste_for }
 
 // The lists can be as long as the log, so a report takes those that it needs and drops the rest.
 pub data Analysis {
@@ -27,7 +27,7 @@ pub fn Analysis.of(run: Run, min_rounds: RoundCount) -> Analysis {
 
   // The groups have each discarded compilation's time once, and nothing else.
   claim result.groups.sum(group => group.discards.sum(discard => discard.waste))
-    == run.compilations.sum(each => charge_for(each))
+    == run.compilations.sum(each => waste_for(each))
 
   histories = history.histories(run)
   discards = waste.discards_in(run)

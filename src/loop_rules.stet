@@ -88,9 +88,9 @@ pub spec fn outcome_for(
   if any each in fast { is_long(each.to - max(each.from, last_discard), rounds) } {
     :settled
   } else if is_long(run_end - last_discard, rounds) {
-    :left_slow
+    :stopped
   } else {
-    :ongoing
+    :still_going
   }
 }
 

@@ -5,15 +5,15 @@ import ./history { History, Stretch, are_histories_of, are_in_order }
 import ./log { Micros }
 import ./names { Name }
 import ./run { Mark, Run, Trigger }
-import ./waste { Discard, Group, all_discards, are_groups_of, charge_for }
+import ./waste { Discard, Group, all_discards, are_groups_of, waste_for }
 
 // It takes two rounds to have a time between them.
 pub type RoundCount = Int where it >= 2, "must be 2 or more"
 
 pub type Outcome =
-  | settled    // The function stayed fast for a long time after the last discard.
-  | ongoing    // The log ends before a long time has passed.
-  | left_slow  // A long time passed, but the function never stayed fast for that long.
+  | settled      // The function stayed fast for a long time after the last discard.
+  | still_going  // The log ends before a long time has passed.
+  | stopped      // A long time passed, but the function never stayed fast for that long.
 
 // All of one function's discards for one trigger.
 pub data Loop {
@@ -46,7 +46,7 @@ pub fn find(
 
   // The loops together never show more waste than there was.
   claim result.sum(found => found.discards.sum(discard => discard.waste))
-      <= run.compilations.sum(each => charge_for(each)) by {
+      <= run.compilations.sum(each => waste_for(each)) by {
     shares_add_up(result, all_discards(run))
   }
 
@@ -150,9 +150,9 @@ fn outcome_of(patience: i128, quiet_time: Micros, fast_time: Micros) -> Outcome 
   if fast_time > patience {
     :settled
   } else if quiet_time > patience {
-    :left_slow
+    :stopped
   } else {
-    :ongoing
+    :still_going
   }
 }
 

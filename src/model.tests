@@ -315,7 +315,7 @@ pub fn Model.outcome(self, function: Str, rounds: [Int], last: Int) -> Str {
     if streak > 2 * gap { return "settled" }
   }
 
-  if @now - last > 2 * gap { "left_slow" } else { "ongoing" }
+  if @now - last > 2 * gap { "stopped" } else { "still_going" }
 }
 
 fn Model.findings(self, min_rounds: Int) -> List<Text> {

@@ -175,9 +175,9 @@ fn Report.loops_section(self, min_rounds: Int, has_settled: Bool) -> Text? {
       entry.add("    {@ms(waste_of(own))} ms wasted in {rounds.size} rounds, ")
       entry.add("with discards from {@ms(rounds[0])} to {@ms(last)} ms\n")
       quiet = @ms(@model.now - last)
-      if outcome == "ongoing" {
+      if outcome == "still_going" {
         entry.add("    still going: the last discard is {quiet} ms before the log ends\n")
-      } else if outcome == "left_slow" {
+      } else if outcome == "stopped" {
         needed = 2 * (List.filled_by(rounds.size - 1, i => rounds[i + 1] - rounds[i]).max() else 0)
         since = @speeds(function)[last - @start()..]
         expect not since.contains("#".repeat(needed + 1))  // What the sentence says is true.
@@ -372,9 +372,7 @@ fn Report.cost(self, trigger: Trigger, min_rounds: Int) -> Text {
     own = versions.filter(each => each.function == function)
     slow = ticks.count(each => each.function == function)
     last = own.sorted_by(each => each.end_line)[own.size - 1]
-    outcome = (@loop_outcome(own, min_rounds) else "-")
-      .replace("ongoing", "still going")
-      .replace("left_slow", "stopped")
+    outcome = (@loop_outcome(own, min_rounds) else "-").replace("_", " ")
     CostRow {
       slow,
       versions: own,

@@ -75,8 +75,9 @@ fn loop_entry(found: Loop, run: Run) -> Text {
   lines.push("{wasted} ms wasted in {count(found.rounds.size, "round")}, with discards {period}")
   quiet_time = millis(run.end - found.last_discard)
   match found.outcome {
-    :ongoing => lines.push("still going: the last discard is {quiet_time} ms before the log ends")
-    :left_slow => {
+    :still_going =>
+      lines.push("still going: the last discard is {quiet_time} ms before the log ends")
+    :stopped => {
       patience = millis(loops.patience_for(found.rounds))
       lines.push(
         "stopped, but in the {quiet_time} ms since, the function never stayed fast for over {patience} ms"

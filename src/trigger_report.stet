@@ -126,8 +126,8 @@ fn function_row(cost: Cost<Name>, routes: Routes, outcome: Outcome?, names: Name
 }
 
 table describe_outcome(outcome: Outcome?) -> Str {
-  none             => "-"
-  some(:ongoing)   => "still going"
-  some(:left_slow) => "stopped"
-  some(:settled)   => "settled"
+  none               => "-"
+  some(:still_going) => "still going"
+  some(:stopped)     => "stopped"
+  some(:settled)     => "settled"
 }

@@ -1,4 +1,4 @@
-// Charges each discarded compilation's time to the one trigger that threw it away.
+// Counts each discarded compilation's time as waste, under the one trigger that threw it away.
 import ./log { Micros }
 import ./names { Name }
 import ./run { Compilation, Mark, Run, Trigger }
@@ -29,8 +29,8 @@ fn discard_of(compilation: Compilation, run_end: Micros) -> Discard? {
   }
 }
 
-// The time to charge for one compilation, written from README.md and not from `compile_time`.
-pub spec fn charge_for(compilation: Compilation) -> Int {
+// The time that one compilation wasted, written from README.md and not from `compile_time`.
+pub spec fn waste_for(compilation: Compilation) -> Int {
   :discarded(discarded, _, _) = compilation.fate else return 0
   (compilation.installed else discarded).at - compilation.started.at
 }
@@ -43,24 +43,24 @@ pub spec fn discard_for(compilation: Compilation) -> Discard? {
     through,
     started: compilation.started,
     discarded,
-    waste: charge_for(compilation),
+    waste: waste_for(compilation),
   }
 }
 
 // One discard for each compilation that was discarded.
 pub spec fn all_discards(run: Run) -> [Discard] {
-  claim result.sum(discard => discard.waste) == run.compilations.sum(each => charge_for(each)) by {
-    charges_add_up(run.compilations)
+  claim result.sum(discard => discard.waste) == run.compilations.sum(each => waste_for(each)) by {
+    waste_adds_up(run.compilations)
   }
 
   run.compilations.filter_map(each => discard_for(each))
 }
 
-proof fn charges_add_up(compilations: [Compilation]) {
+proof fn waste_adds_up(compilations: [Compilation]) {
   claim compilations.filter_map(each => discard_for(each)).sum(discard => discard.waste)
-    == compilations.sum(each => charge_for(each))
+    == compilations.sum(each => waste_for(each))
 
-  if compilations.size > 0 { charges_add_up(compilations[..compilations.size - 1]) }
+  if compilations.size > 0 { waste_adds_up(compilations[..compilations.size - 1]) }
 }
 
 // Whether each trigger has one group, which has all of its discards and no others.
