@@ -1,7 +1,10 @@
 // The names of a log's functions and triggers.
 //
 // A name may be megabytes long, and one line's name can reach any number of compilations. So its
-// text is kept once, here, and everything else stores, compares and hashes a number.
+// text is kept here, and what's stored, compared or hashed for each compilation is a number.
+//
+// Two things are still looked up by their text, but only by a line that spells them out: an id, in
+// `Replay`, and an assumption that has been made and hasn't yet broken, in `Graph`.
 
 pub type Name { number: Size }
 

@@ -5,14 +5,14 @@
 part proofs/reliance
 
 // A compilation that made an assumption, and its copy of source that did so, if any.
-pub data Assumer { compilation: Size, made_in: Size? = none }
+pub data Assumer { compilation: Size, source_copy: Size? = none }
 
 // A compilation that relies on an assumption, and where that was made.
 pub data Reliance {
   compilation: Size,
-  origin: Size,    // the compilation that made it
-  made_in: Size?,  // the origin's copy of source that made it, if any
-  distance: Size,  // how many compiled copies away the origin is
+  origin: Size,        // the compilation that made it
+  source_copy: Size?,  // the origin's copy of source that made it, if any
+  distance: Size,      // how many compiled copies away the origin is
 }
 
 // A compilation is stale once an assumption that it relied on has broken.
@@ -20,7 +20,8 @@ data Node { copiers: List<Size> = [], is_stale: Bool = false }
 
 pub type Graph {
   nodes: List<Node> = [],
-  // For each assumption, the compilations that have made it since it last broke.
+  // For each assumption, the compilations that have made it since it last broke. The key is text,
+  // since an assumption gets a `Name` only when its break reaches some code.
   assumers: Map<Text, List<Assumer>> = Map(),
 }
   claim every _, made in @assumers {
@@ -160,7 +161,8 @@ pub fn Graph.add_copy(edit self, original: Size, copier: Size) {
   @nodes[original].copiers.push(copier)
 }
 
-// Returns the compilations that this makes stale. The assumption may then be made again.
+// Returns the compilations that the break reaches, which are now stale. The assumption may then be
+// made again.
 //
 // The search goes breadth first, so each is reached through the fewest copies, and of those from
 // the earliest `assume` line.
@@ -192,57 +194,57 @@ pub fn Graph.invalidate(edit self, assumption: Str) -> List<Reliance> {
 
   spec before = self
   assumers = @assumers.swap_remove(assumption) else []
-  var reached = assumers.map(each => Reliance {
+  var queue = assumers.map(each => Reliance {
     compilation: each.compilation,
     origin: each.compilation,
-    made_in: each.made_in,
+    source_copy: each.source_copy,
     distance: 0,
   })
 
-  var affected = List<Reliance>(), next = 0
-  while next < reached.size {
+  var reached = List<Reliance>(), next = 0
+  while next < queue.size {
     invariant every index in 0..@nodes.size { @nodes[index].copiers == before.nodes[index].copiers }
-    invariant every each in reached { each.compilation < @nodes.size }
-    invariant every each in reached { before.relies(each.compilation, assumption) }
+    invariant every each in queue { each.compilation < @nodes.size }
+    invariant every each in queue { before.relies(each.compilation, assumption) }
     invariant every index in 0..@nodes.size {
       if before.nodes[index].is_stale { @nodes[index].is_stale }
     }
 
     invariant every index in 0..@nodes.size {
-      (any each in affected { each.compilation == index })
+      (any each in reached { each.compilation == index })
         == (@nodes[index].is_stale and not before.nodes[index].is_stale)
     }
 
-    invariant every at in 0..next { @nodes[reached[at].compilation].is_stale }
+    invariant every at in 0..next { @nodes[queue[at].compilation].is_stale }
     invariant every index in 0..@nodes.size {
       if before.assumes(index, assumption) {
-        any each in reached { each.compilation == index }
+        any each in queue { each.compilation == index }
       }
     }
 
     invariant every node in @nodes {
       every copier in node.copiers {
         if node.is_stale {
-          @nodes[copier].is_stale or any each in reached { each.compilation == copier }
+          @nodes[copier].is_stale or any each in queue { each.compilation == copier }
         }
       }
     }
 
-    reliance = reached[next]
+    reliance = queue[next]
     next += 1
     if @nodes[reliance.compilation].is_stale { continue }
 
     proof reliance_is_copied(before, reliance.compilation, assumption)
     @nodes[reliance.compilation].is_stale = true
-    reached.append(@nodes[reliance.compilation].copiers.map(copier => Reliance {
+    queue.append(@nodes[reliance.compilation].copiers.map(copier => Reliance {
       ..reliance,
       compilation: copier,
       distance: reliance.distance + 1,
     }))
 
-    affected.push(reliance)
+    reached.push(reliance)
   }
 
   proof all_are_reached(before, assumption, @nodes)
-  affected
+  reached
 }

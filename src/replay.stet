@@ -29,8 +29,9 @@ pub fn Contradiction.message(self) -> Text {
   }
 }
 
-// What an id names: a compilation, or a function that was inlined into one, at any depth.
-data Code { compilation: Size, inlined: Size? }
+// What an id names: a compilation, or a copy of source that's in one, at any depth. `source_copy`
+// is that copy's position among the inlinings.
+data Code { compilation: Size, source_copy: Size? }
 
 pub type Replay {
   names: Names = Names.new(),
@@ -48,11 +49,11 @@ pub type Replay {
   claim @graph.size() == @compilations.size
   // A compilation's id names that compilation, and no other.
   claim every index, each in @compilations {
-    @codes.get(each.id) is some(code) and code.compilation == index and code.inlined is none
+    @codes.get(each.id) is some(code) and code.compilation == index and code.source_copy is none
   }
   claim every id, code in @codes {
     code.compilation < @compilations.size
-      and (code.inlined is not none or @compilations[code.compilation].id == id)
+      and (code.source_copy is not none or @compilations[code.compilation].id == id)
   }
   // Only installed code has copies, so what unfinished code comes to rely on reaches nothing else.
   claim every index, each in @compilations {
@@ -140,29 +141,29 @@ pub fn Replay.finish(take self) -> Run {
 }
 
 fn Replay.compile(edit self, id: Str, function: Str, started: Mark) {
-  introduce(edit @codes, id, Code { compilation: @compilations.size, inlined: none })
+  introduce(edit @codes, id, Code { compilation: @compilations.size, source_copy: none })
   @compilations.push(Compilation { id, function: @names.add(function), started })
   @graph.add_compilation()
 }
 
 fn Replay.assume(edit self, id: Str, assumption: Str) {
-  Code { compilation, inlined } = @unfinished_code(id)
-  @graph.add_assumption(assumption, Assumer { compilation, made_in: inlined })
+  Code { compilation, source_copy } = @unfinished_code(id)
+  @graph.add_assumption(assumption, Assumer { compilation, source_copy })
 }
 
 fn Replay.inline_source(edit self, host: Str, id: Str, function: Str) {
-  Code { compilation, inlined } = @unfinished_code(host)
-  introduce(edit @codes, id, Code { compilation, inlined: @inlinings.size })
+  Code { compilation, source_copy } = @unfinished_code(host)
+  introduce(edit @codes, id, Code { compilation, source_copy: @inlinings.size })
   @inlinings.push(Inlining {
     function: @names.add(function),
     compilation,
-    host: inlined,
+    host: source_copy,
     original: none,
   })
 }
 
 fn Replay.inline_compiled(edit self, host: Str, original_id: Str) {
-  Code { compilation, inlined } = @unfinished_code(host)
+  Code { compilation, source_copy } = @unfinished_code(host)
   original = @compilation_named(original_id)
   if @compilations[original].installed is none {
     fail Contradiction.copy_of_unfinished(original_id)
@@ -172,7 +173,7 @@ fn Replay.inline_compiled(edit self, host: Str, original_id: Str) {
 
   @graph.add_copy(original, compilation)
   function = @compilations[original].function
-  @inlinings.push(Inlining { function, compilation, host: inlined, original })
+  @inlinings.push(Inlining { function, compilation, host: source_copy, original })
 }
 
 fn Replay.install(edit self, id: Str, mark: Mark) {
@@ -187,21 +188,20 @@ fn Replay.invalidate(edit self, assumption: Str, mark: Mark) {
   claim has_right_counts(old self, self, :invalidate(assumption))
 
   spec before = @compilations
-  affected = @graph.invalidate(assumption)
+  reached = @graph.invalidate(assumption)
   @invalidations += 1
 
   // A log may break any number of assumptions that nothing relies on, so those get no name.
-  if affected.is_empty() {
+  if reached.is_empty() {
     @harmless_invalidations += 1
     return
   }
 
   trigger = Trigger.broken(@names.add(assumption))
   var is_harmless = true
-  for done, reliance in affected {
+  for done, reliance in reached {
     invariant every index in 0..before.size {
-      if before[index].fate is :live
-          and any each in affected[..done] { each.compilation == index } {
+      if before[index].fate is :live and any each in reached[..done] { each.compilation == index } {
         is_discarded_by(before[index], @compilations[index], trigger, mark)
       } else {
         @compilations[index] == before[index]
@@ -210,7 +210,7 @@ fn Replay.invalidate(edit self, assumption: Str, mark: Mark) {
 
     invariant is_harmless == every index, each in before { @compilations[index] == each }
 
-    maker = reliance.made_in.map(index => @inlinings[index].function)
+    maker = reliance.source_copy.map(index => @inlinings[index].function)
       else @compilations[reliance.origin].function
     edit compilation = @compilations[reliance.compilation]
     if compilation.fate is not :live { continue }
@@ -220,7 +220,7 @@ fn Replay.invalidate(edit self, assumption: Str, mark: Mark) {
     is_harmless = false
   }
 
-  @reached.append(affected)
+  @reached.append(reached)
   if is_harmless { @harmless_invalidations += 1 }
 }
 
@@ -249,7 +249,7 @@ fn Replay.code_named(self, id: Str) -> Code {
 
 fn Replay.compilation_named(self, id: Str) -> Size {
   code = @code_named(id)
-  if code.inlined is not none { fail Contradiction.not_a_compilation(id) }
+  if code.source_copy is not none { fail Contradiction.not_a_compilation(id) }
 
   code.compilation
 }

@@ -77,8 +77,8 @@ test "a run keeps each copy, with what it's in" {
 test "a run keeps how a break reached each compilation, even one that had ended" {
   f = "0 compile 1 f; 0 inline 1 x h; 0 assume x a; 1 install 1"
   expect replayed("{f}; 2 compile 2 g; 2 inline 2 1; 3 retire 1; 4 invalidate a").reached == [
-    Reliance { compilation: 0, origin: 0, made_in: 0, distance: 0 },
-    Reliance { compilation: 1, origin: 0, made_in: 0, distance: 1 },
+    Reliance { compilation: 0, origin: 0, source_copy: 0, distance: 0 },
+    Reliance { compilation: 1, origin: 0, source_copy: 0, distance: 1 },
   ]
 }
 

@@ -31,10 +31,10 @@ spec fn has_right_ids(before: Replay, after: Replay, event: Event) -> Bool {
   every id: Text {
     match event {
       :compile(new_id, _) if id == new_id =>
-        after.is_part_of(id, before.compilations.size) and after.codes[id].inlined is none
+        after.is_part_of(id, before.compilations.size) and after.codes[id].source_copy is none
       :inline_source(host, new_id, _) if id == new_id => after.codes.get(id) is some(code)
         and before.is_part_of(host, code.compilation)
-        and code.inlined == before.inlinings.size
+        and code.source_copy == before.inlinings.size
       else => after.codes.get(id) == before.codes.get(id)
     }
   }
@@ -63,7 +63,7 @@ spec fn adds_copy(
   before.codes.get(host) is some(code)
     and after
       == before.inlinings
-        + [Inlining { function, compilation: code.compilation, host: code.inlined, original }]
+        + [Inlining { function, compilation: code.compilation, host: code.source_copy, original }]
 }
 
 spec fn has_right_clock(before: Replay, after: Replay, entry: Entry) -> Bool {

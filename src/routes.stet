@@ -93,7 +93,7 @@ pub fn Routes.of(run: Run) -> Routes {
 // code that's one step nearer to it. Neither is true of a copy that was made after the break.
 fn is_way_out(index: Size, inlining: Inlining, reliances: [Reliance?]) -> Bool {
   own = reliances[inlining.compilation] else return false
-  original = inlining.original else return own.distance == 0 and own.made_in == index
+  original = inlining.original else return own.distance == 0 and own.source_copy == index
   reliances[original] is some(next)
     and next.origin == own.origin
     and next.distance + 1 == own.distance
