@@ -5,8 +5,9 @@ import ./costs { Cost }
 import ./joins { Joining, Label }
 import ./names { Names }
 import ./patterns { Pattern }
+import ./shortening { Top, top_table }
 import ./waste { count_functions, count_lines }
-import ./wording { Top, describe_row, end_warning, millis, top_table }
+import ./wording { describe_row, end_warning, millis }
 
 pub fn render(take analysis: Analysis, top: Top?, patterns: [Pattern]) -> Text {
   proved require analysis.is_sound()

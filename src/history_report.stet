@@ -2,7 +2,8 @@
 import ./history { History }
 import ./names { Names }
 import ./run { Compilation, Fate, Run }
-import ./wording { describe, millis, safe, table_of }
+import ./tables { table_of }
+import ./wording { describe, millis, safe }
 
 pub fn render(history: History, run: Run) -> Text {
   stretches = table_of(

@@ -12,9 +12,9 @@ import ./loops { RoundCount }
 import ./patterns { Pattern }
 import ./replay { Replay }
 import ./run { Run }
+import ./shortening { Top }
 import ./summary_report
 import ./trigger_report { NothingDiscarded }
-import ./wording { Top }
 
 // Reads a runtime's compiler log, and finds the assumptions that keep getting fast code thrown
 // away. Reads standard input if LOG is missing or is -.

@@ -7,10 +7,9 @@ import ./loops { Loop }
 import ./names { Names }
 import ./patterns { Pattern }
 import ./run { Run, Trigger }
+import ./shortening { Top, shortened, top_table }
 import ./waste { Group, count_functions, count_lines, total_waste }
-import ./wording {
-  Top, count, describe, describe_row, end_warning, millis, safe, shortened, top_table,
-}
+import ./wording { count, describe, describe_row, end_warning, millis, safe }
 
 const timeline_width = 32
 

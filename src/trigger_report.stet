@@ -6,8 +6,9 @@ import ./loops { Outcome }
 import ./names { Name, Names }
 import ./routes { Routes }
 import ./run { Mark, Trigger }
+import ./shortening { Top, top_table }
 import ./waste { Group }
-import ./wording { Top, count, describe, end_warning, millis, top_table }
+import ./wording { count, describe, end_warning, millis }
 
 pub data NothingDiscarded { names: List<Text> }
 

@@ -1,6 +1,5 @@
-// How times, triggers and tables are written in the reports.
+// How times, counts, names and triggers are written in the reports.
 import printf
-import unicode { Align }
 import ./joins { Label }
 import ./names { Names }
 import ./run { Run, Trigger }
@@ -45,49 +44,6 @@ pub fn describe_row(label: Label, discards: [Discard], names: Names) -> Text {
   }
 
   "{family} ({count(count_triggers(discards), "name")})"
-}
-
-// A cell that's wider than a terminal can't be lined up, and would only fill other rows with
-// blanks.
-const max_aligned_bytes = 200
-
-// Lays out indented rows under their headings. The last column isn't padded, so names belong there.
-// A row with a very long cell anywhere else is left out of the alignment.
-pub fn table_of(columns: [(Str, Align)], take rows: List<List<Text>>) -> Text {
-  rows.insert(0, columns.map(((heading, _)) => "{heading}"))
-  var long_lines = Map<Int, Text>()
-  for index, edit row in rows {
-    if row[..columns.size - 1].any(cell => cell.size > max_aligned_bytes) {
-      long_lines[index] = unicode.format_table([replace(edit row, [])], []).trim_suffix("\n")
-    }
-  }
-
-  var text = ""
-  for index, line in unicode.format_table(rows, columns.map(((_, align)) => align)).lines() {
-    text.add("  {long_lines.get(index) else line}\n")
-  }
-
-  text
-}
-
-// How many entries of each table or list to show.
-pub type Top = Int where it >= 1, "must be 1 or more"
-
-// Has `write` put the first entries into words, and then says how many were left out.
-pub fn shortened<T>(entries: [T], top: Top?, write: fn([T]) -> Text) -> Text {
-  shown = entries.first_items(top else entries.size)
-  left_out = entries.size - shown.size
-  write(shown) + if left_out == 0 { "" } else { "  and {left_out.with_commas()} more\n" }
-}
-
-// A table of the first entries. The others' rows aren't made, so they can't widen a column.
-pub fn top_table<T>(
-  columns: [(Str, Align)],
-  entries: [T],
-  top: Top?,
-  row: fn(T) -> List<Text>,
-) -> Text {
-  shortened(entries, top, shown => table_of(columns, shown.map(row)))
 }
 
 expect millis(0) == "0.000"
