@@ -3,7 +3,7 @@ import ./history { History }
 import ./names { Names }
 import ./run { Compilation, Fate, Run }
 import ./tables { table_of }
-import ./wording { describe, millis, safe }
+import ./wording { describe, millis, name_in_cell, name_in_text }
 
 pub fn render(history: History, run: Run) -> Text {
   stretches = table_of(
@@ -28,12 +28,12 @@ pub fn render(history: History, run: Run) -> Text {
     history.compilations.map(compilation => compilation_row(compilation, run)),
   )
 
-  "History of {safe(run.names.text(history.function))}\n{stretches}\n{compilations}"
+  "History of {name_in_text(history.function, run.names)}\n{stretches}\n{compilations}"
 }
 
 fn compilation_row(compilation: Compilation, run: Run) -> List<Text> {
   [
-    compilation.id,
+    compilation.id,  // Like any cell, this is made safe by `table_of`.
     "{compilation.started.line}",
     millis(compilation.started.at),
     millis(compilation.compile_time(run.end)),
@@ -48,6 +48,6 @@ fn describe_fate(compilation: Compilation, names: Names) -> Text {
     :retired(_) => "retired"
     :discarded(_, trigger, none) => describe(trigger, names)
     :discarded(_, trigger, some(function)) =>
-      "{describe(trigger, names)} (in its copy of {names.text(function)})"
+      "{describe(trigger, names)} (in its copy of {name_in_cell(function, names)})"
   }
 }

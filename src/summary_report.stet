@@ -9,7 +9,7 @@ import ./patterns { Pattern }
 import ./run { Run, Trigger }
 import ./shortening { Top, shortened, top_table }
 import ./waste { Group, count_functions, count_lines, total_waste }
-import ./wording { count, describe, describe_row, end_warning, millis, safe }
+import ./wording { count, describe, describe_row, end_warning, millis, name_in_cell, name_in_text }
 
 const timeline_width = 32
 
@@ -65,9 +65,9 @@ fn loops_section(title: Str, found: [Loop], run: Run, top: Top?) -> Text {
 
 fn loop_entry(found: Loop, run: Run) -> Text {
   var lines: List<Text> = [describe(found.trigger, run.names)]
-  copies =
-    Set.of(found.discards.filter_map(discard => discard.through)).map(name => run.names.text(name))
-  if not copies.is_empty() { lines.push("made in its copy of {safe(copies.join(", "))}") }
+  copies = Set.of(found.discards.filter_map(discard => discard.through))
+    .map(name => name_in_text(name, run.names))
+  if not copies.is_empty() { lines.push("made in its copy of {copies.join(", ")}") }
 
   wasted = millis(total_waste(found.discards))
   period = "from {millis(found.rounds[0].at)} to {millis(found.last_discard)} ms"
@@ -85,7 +85,7 @@ fn loop_entry(found: Loop, run: Run) -> Text {
     :settled => {}
   }
 
-  "  {safe(run.names.text(found.function))}\n{lines.map(line => "    {line}\n").join("")}"
+  "  {name_in_text(found.function, run.names)}\n{lines.map(line => "    {line}\n").join("")}"
 }
 
 fn churn_section(churning: [Churn], names: Names, top: Top?) -> Text {
@@ -102,7 +102,7 @@ fn churn_row(row: Churn, names: Names) -> List<Text> {
     millis(total_waste(row.discards)),
     row.discards.size.with_commas(),
     row.trigger_count.with_commas(),
-    names.text(row.function),
+    name_in_cell(row.function, names),
   ]
 }
 
@@ -153,7 +153,7 @@ fn function_row(run: Run, history: History) -> List<Text> {
     millis(history.time_spent(:fast)),
     history.compilations.size.with_commas(),
     timeline(run, history),
-    run.names.text(history.function),
+    name_in_cell(history.function, run.names),
   ]
 }
 

@@ -8,7 +8,7 @@ import ./routes { Routes }
 import ./run { Mark, Trigger }
 import ./shortening { Top, top_table }
 import ./waste { Group }
-import ./wording { count, describe, end_warning, millis }
+import ./wording { count, describe, end_warning, millis, name_in_cell }
 
 pub data NothingDiscarded { names: List<Text> }
 
@@ -122,7 +122,7 @@ fn function_row(cost: Cost<Name>, routes: Routes, outcome: Outcome?, names: Name
     millis(cost.waste),
     cost.discards.size.with_commas(),
     describe_outcome(outcome),
-    routes.names(last).map(name => names.text(name)).join(" > "),
+    routes.names(last).map(name => name_in_cell(name, names)).join(" > "),
   ]
 }
 

@@ -1,7 +1,11 @@
 // How times, counts, names and triggers are written in the reports.
+//
+// Names come from the log, so they mustn't be able to control the terminal. A report writes a
+// function's name by `name_in_cell` if it goes in a table, and by `name_in_text` anywhere else. A
+// trigger's description is safe in both places.
 import printf
 import ./joins { Label }
-import ./names { Names }
+import ./names { Name, Names }
 import ./run { Run, Trigger }
 import ./waste { Discard, count_triggers }
 
@@ -21,8 +25,13 @@ pub fn count(number: Int, noun: Str) -> Text {
   "{number.with_commas()} {noun}{if number == 1 { "" } else { "s" }}"
 }
 
-// Names come from the log, so they mustn't be able to control the terminal.
-pub fn safe(name: Str) -> Text { printf.replace_control_chars(name) }
+fn safe(text: Str) -> Text { printf.replace_control_chars(text) }
+
+pub fn name_in_text(name: Name, names: Names) -> Text { safe(names.text(name)) }
+
+// `tables.table_of` makes every cell safe. Calling `safe` first would change the report, since that
+// replaces the direction marks that a table leaves out.
+pub fn name_in_cell(name: Name, names: Names) -> Str { names.text(name) }
 
 pub fn describe(trigger: Trigger, names: Names) -> Text {
   match trigger {
