@@ -3,72 +3,76 @@
 # compilation that depends on it. So each kind of name in turn gets 4 MB, and every report has to
 # stay quick. The histories are left out, since they print those names in every row.
 set -eu
+. "$(dirname "$0")/helpers.sh"
 
-# Prints three rounds, in each of which 40,000 compilations copy one whose assumption then breaks.
-# The word $1 is long, and is either the same in each round or differs only in its last byte.
+# Writes a log of rounds, in each of which many compilations copy one whose assumption then breaks.
+# It takes these settings, each as NAME=VALUE:
+#   long      which of the words FUNCTION, INLINED, ASSUMPTION and REASON are long, split by |
+#   likeness  whether a long word is the `same` in each round, or `alike` but for its last byte
+#   triggers  whether the assumption is the `only` trigger, or one of `many`
+#   callers   whether `all`, `half` or `none` of the copies are in versions of one function
+#   rounds, copies  how many rounds there are, and how many copies in each
 write_log() {
-  awk -v long="$1" -v likeness="$2" '
-    function name(word) { return word != long ? word : likeness == "same" ? x : x round }
+  echo "the log with $*"
+  awk '
+    function name(word) { return word !~ "^(" long ")$" ? word : likeness == "same" ? x : x round }
 
-    BEGIN {
+    END {
       for (x = "x"; length(x) < 4000000; ) x = x x
 
       # A map with only a few keys may not hash them.
-      for (i = 0; i < 90; i++) { print 0, "compile", "o" i, "other"; print 0, "discard", "o" i, i % 30 }
+      for (i = 0; triggers == "many" && i < 90; i++) {
+        print 0, "compile", "o" i, "other"; print 0, "discard", "o" i, i % 30
+      }
 
-      for (round = 1; round <= 3; round++) {
-        root = "root" round; part = "part" round; in_part = long == "INLINED"
+      for (round = 1; round <= rounds; round++) {
+        root = "root" round; part = "part" round
         print round, "compile", root, name("FUNCTION")
         print round, "inline", root, part, name("INLINED")
-        print round, "assume", in_part ? part : root, name("ASSUMPTION")
+        print round, "assume", long ~ /INLINED/ ? part : root, name("ASSUMPTION")
         print round, "install", root
-        for (i = 0; i < 40000; i++) {
-          # Half are versions of one function, whose loop wastes the most and so is shown.
-          print round, "compile", round "-" i, i % 2 ? "g" i : "g"
-          print round, "inline", round "-" i, root
+        for (i = 0; i < copies; i++) {
+          # The versions of g make the loop that wastes the most, and so is shown.
+          id = round "-" i; is_version = callers == "all" || (callers == "half" && i % 2 == 0)
+          print round, "compile", id, is_version ? "g" : callers == "half" ? "g" i : "g" id
+          print round, "inline", id, root
         }
 
-        print round + 1, "discard", root, name("REASON")
+        if (triggers == "many") print round + 1, "discard", root, name("REASON")
         print round + 1, "invalidate", name("ASSUMPTION")
       }
 
       print 9, "end"
-    }' > log
+    }' likeness=same triggers=many callers=half rounds=3 copies=40000 "$@" /dev/null > log
 }
 
 # Runs the log with the options that follow the text, and looks for that in the report.
-check() {
-  text=$1
+expect_quickly() {
+  wanted=$1
   shift
-  timeout 5 "$PROGRAM" --top 1 "$@" log > report || { echo "$likeness $word, $*: exit code $?"; exit 1; }
-  grep -qF -- "$text" report || { echo "$likeness $word, $*: expected '$text'"; exit 1; }
+  expect_exit 0 timeout 5 "$PROGRAM" "$@" log
+  expect_text out "$wanted"
 }
 
-# The plainest case: one assumption breaks three times, and the log has no other trigger.
-word=ASSUMPTION likeness=lone
-awk 'BEGIN {
-  for (x = "x"; length(x) < 4000000; ) x = x x
-  for (round = 1; round <= 3; round++) {
-    root = "root" round
-    print round, "compile", root, "f"; print round, "assume", root, x; print round, "install", root
-    for (i = 0; i < 40000; i++) {
-      id = round "-" i; print round, "compile", id, "g" id; print round, "inline", id, root
-    }
+# One break reaches every compilation, through a copied function that has the same long name.
+write_log long='INLINED|ASSUMPTION' triggers=only callers=all rounds=1 copies=119999
+expect_quickly "wasted in 120,000 discards"
+expect_quickly "Functions were slow for 0.015 ms" --culprits
+expect_text out "Culprits, most slow time first"
+expect_quickly "broken assumption: x*x (1 name)" --join 'x*x'
+expect_quickly "broken assumption: x*x (1 name)" --culprits --join 'x*x'
 
-    print round, "invalidate", x
-  }
-
-  print 9, "end"
-}' > log
-check "in 120,003 discards"
-check "Culprits, most slow time first" --culprits
+# One assumption breaks three times, and each time discards new functions.
+write_log long=ASSUMPTION triggers=only callers=none
+expect_quickly "in 120,003 discards" --top 1
+expect_quickly "Culprits, most slow time first" --top 1 --culprits
 
 for word in FUNCTION INLINED ASSUMPTION REASON; do
   for likeness in same alike; do
-    write_log "$word" "$likeness"
-    check "in 120,093 discards"
-    check "Culprits, most slow time first" --culprits
-    check "broken assumption: * (" --culprits --join '*'
-    check "in 3 discards" -t 7
+    write_log long="$word" likeness="$likeness"
+    expect_quickly "in 120,093 discards" --top 1
+    expect_quickly "Culprits, most slow time first" --top 1 --culprits
+    expect_quickly "broken assumption: * (" --top 1 --culprits --join '*'
+    expect_quickly "in 3 discards" --top 1 -t 7
   done
 done
