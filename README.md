@@ -93,8 +93,8 @@ To use it on your own runtime, convert that runtime's log to [this format](#writ
 | `--join PATTERN` | Gives the triggers that match one row. It can be repeated. |
 
 Only one of `--culprits`, `--trigger`, `--function` and `--histories` can be used at a time. With
-`--top`, the totals and headings still count everything. It can't be used with `--function` or
-`--histories`.
+`--top`, the totals and headings still count everything. That option can't be used with `--function`
+or `--histories`.
 
 The command exits with 0 after a report, 1 for a faulty log (naming the line), 2 for a wrong option,
 an unknown function, a trigger that discarded nothing or a file that can't be read, and 3 if the
@@ -257,8 +257,8 @@ line if they cover a loop that never settles, even one that `--top` hides:
     The log has no end line, so a loop may have settled after its last event.
 
 The rule for settling has four limits:
-- *A late recovery.* A function that has recovered, but not yet for that long, is listed under
-  "never settle".
+- *A late recovery.* A function that has recovered, but hasn't yet stayed fast for long enough, is
+  listed under "never settle".
 - *One long early gap* sets the pace. With discards at 0 s, 600 s and 600.001 s, the loop is "still
   going" after 1,100 s of fast code.
 - *A coarse clock.* If all the rounds have the same time, one fast microsecond settles the loop.
@@ -354,5 +354,5 @@ writes one report. NOTES.md has the rules that must always hold, and the small o
 given here.
 
 A module's tests are beside it. Those in src/command/ run the whole command, with a file for each
-subject, and the scripts in test/ run the built program. A change has to pass `stet prove
---thorough`, and then `stet test --thorough --scripts`.
+subject, and the scripts in test/ run the built program. A change has to pass
+`stet prove --thorough`, and then `stet test --thorough --scripts`.
