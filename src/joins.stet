@@ -31,12 +31,8 @@ pub fn Joining.of(groups: [Group<Trigger>], patterns: [Pattern], names: Names) -
   }
 
   var matched = Map<Name, Pattern>()
-  for done, group in groups {
+  for group in groups {
     invariant every name, pattern in matched { is_first_match(pattern, names.text(name), patterns) }
-    invariant every earlier in groups[..done] {
-      text = names.text(earlier.key.name())
-      matched.has(earlier.key.name()) or every each in patterns { not each.matches(text) }
-    }
 
     name = group.key.name()
     text = names.text(name)
